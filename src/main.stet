@@ -2,8 +2,7 @@
 import cli
 import io
 import system
-import ./command
-import ./words
+import ./job { BadJob }
 
 // Feeds a job to a mill, and plans a safe restart if it's interrupted.
 type Rejoin =
@@ -12,15 +11,8 @@ type Rejoin =
 Rejoin is cli.Cli
 
 fn check(path: Path) {
-  var count = 0
-  for line in io.read_text(path).lines() {
-    line_words = words.split(line)
-    if line_words.is_empty() { continue }
-    _ = command.parse(line_words)
-    count += 1
-  }
-
-  Console.print(count.with_noun("command", "commands"))
+  checked = job.parse(io.read_text(path))
+  Console.print(checked.program.size().with_noun("command", "commands"))
 }
 
 fn report(exit_code: u8, message: Str) -> u8 {
@@ -28,10 +20,10 @@ fn report(exit_code: u8, message: Str) -> u8 {
 }
 
 fn main() -> u8 {
-  :check(job) = cli.read<Rejoin>("rejoin") catch e { return cli.report(e) }
-  check(job.path()) catch e {
+  :check(file) = cli.read<Rejoin>("rejoin") catch e { return cli.report(e) }
+  check(file.path()) catch e {
     return match e {
-      words.Mistake(mistake) => report(1, mistake.message)
+      BadJob(bad) => report(1, "line {bad.line}: {bad.message}")
       io.Error(problem) => report(1, "{problem.unquoted()}")
     }
   }

@@ -1,0 +1,62 @@
+import ./command { Tool }
+import ./state { State }
+import ./units { Point }
+
+const header = "stock 20 10 5 cell 1 clearance 10\n"
+const ready = "home\ntool 1 diameter 4\nspindle 900\nfeed 100\n"
+
+fn state_after(commands: Str) -> State { parse(header + commands).program.last_state() }
+
+fn complaint(text: Str) -> Text {
+  _ = parse(text) catch e { return "{e.line}: {e.message}" }
+  "accepted"
+}
+
+test "offsets shift the moves that come after them, and don't move the tool" {
+  shifted = ready + "offset x 10 y 5 z 5\nlength 0.25\n"
+  expect state_after(shifted).tip == Point { x: 0, y: 0, z: 15_000 }
+  expect state_after(shifted + "cut x 1 z -2").tip == Point { x: 11_000, y: 0, z: 3250 }
+}
+
+test "a tool change stops the spindle and clears the length offset, and keeps the rest" {
+  expect state_after(ready + "offset x 1 y 2 z 3\nlength 1\ncoolant on\ntool 2 diameter 1")
+    == State {
+      tip: Point { x: 0, y: 0, z: 15_000 },
+      tool: Tool { number: 2, diameter: 1000 },
+      offset: Point { x: 1000, y: 2000, z: 3000 },
+      feed: 100,
+      has_coolant: true,
+    }
+}
+
+test "a job starts with its stock, and then goes home" {
+  expect complaint("# nothing\n") == "1: the job has no `stock` line"
+  expect complaint("\nhome") == "2: expected `stock WIDTH DEPTH HEIGHT cell SIZE clearance HEIGHT`"
+  expect complaint("stock 1000 1000 1 cell 0.1 clearance 1")
+    == "1: the stock has more than 25,000,000 cells, so make them larger"
+  expect complaint(header + "coolant on") == "2: the first command has to be `home`"
+}
+
+test "a move that the mill would refuse is found before the job runs" {
+  expect complaint(header + "home\nrapid x 1") == "3: a move needs a tool"
+  expect complaint(header + ready + "spindle 0\ncut x 1")
+    == "7: a cut needs the spindle to be turning"
+  expect complaint(header + "home\ntool 1 diameter 1\nspindle 1\ncut x 1")
+    == "5: a cut needs a feed rate"
+  expect complaint(header + ready + "length 1\nrapid z 2000")
+    == "7: the mill only reaches 2000 mm from the stock's corner"
+  expect complaint(header + ready + "cut z 5\ntool 2 diameter 1")
+    == "7: the tool has to be above the stock to be changed"
+}
+
+test "an unrepeatable operation is closed, and begins and ends above the stock" {
+  start = header + ready
+  too_low = "an unrepeatable operation has to begin and end above the stock"
+  unended = "the last unrepeatable operation has no `end`"
+  expect complaint(start + "unrepeatable a\ncut z 1\ncut z 6\nend") == "accepted"
+  expect complaint(start + "cut z 5\nunrepeatable a") == "7: {too_low}"
+  expect complaint(start + "unrepeatable a\ncut z 5\nend") == "8: {too_low}"
+  expect complaint(start + "unrepeatable a\nunrepeatable b") == "7: {unended}"
+  expect complaint(start + "unrepeatable a\n\n") == "6: {unended}"
+  expect complaint(start + "end") == "6: this `end` has no `unrepeatable`"
+}

@@ -1,0 +1,34 @@
+// A list of commands that the mill would accept, with the state that it's in between them.
+import ./command { Command }
+import ./state { Refusal, State }
+import ./stock { Stock }
+
+// `states[n]` is the state once the first n commands have run.
+pub type Program {
+  pub readonly stock: Stock,
+  pub readonly commands: List<Command>,
+  pub readonly states: List<State>,
+}
+  claim @states.size == @commands.size + 1
+  claim every i in 0..@commands.size { leads_to(@states[i], @commands[i], @stock, @states[i + 1]) }
+
+spec fn leads_to(before: State, next: Command, block: Stock, after: State) -> Bool {
+  reached = before.after(next, block) catch _ { return false }
+  reached == after
+}
+
+// Nobody knows where the tool is before a program starts. The first state says that it's at home,
+// which is true as soon as the first command has run.
+pub fn Program.new(block: Stock) -> Program {
+  Program { stock: block, commands: [], states: [State { tip: block.home() }] }
+}
+
+pub fn Program.size(self) -> Size { @commands.size }
+
+pub fn Program.last_state(self) -> State { @states[@commands.size] }
+
+pub fn Program.add(edit self, take next: Command) {
+  if @commands.is_empty() and next is not :home { fail Refusal.not_homed }
+  @states.push(@last_state().after(next, @stock))
+  @commands.push(next)
+}

@@ -1,4 +1,5 @@
 // The block of metal that a job starts from, and how it's divided into cells.
+import ./sweep { Square }
 import ./units { Extent, Point, millimeters }
 import ./words { mistake }
 
@@ -37,3 +38,7 @@ pub fn Stock.columns(self) -> Extent { @width.ceil_div(@cell) }
 pub fn Stock.rows(self) -> Extent { @depth.ceil_div(@cell) }
 
 pub fn Stock.home(self) -> Point { Point { x: 0, y: 0, z: @top + @clearance } }
+
+pub fn Stock.square(self, row: Size, column: Size) -> Square {
+  Square { x: column * @cell, y: row * @cell, size: @cell }
+}

@@ -9,7 +9,7 @@ pub type Step = Int where 0 <= it <= steps
 pub data Sweep { from: Point, to: Point, diameter: Extent }
 
 // The ground that one cell of a grid stands on.
-pub data Square { x: Coordinate, y: Coordinate, size: Extent }
+pub data Square { x: Int, y: Int, size: Extent }
 
 // At some step, the cutter stood over the whole square with its end at `height` or below.
 pub spec fn Sweep.clears(self, square: Square, height: Int) -> Bool {

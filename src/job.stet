@@ -1,12 +1,17 @@
 // Reads a job file.
 import ./command
+import ./grid { Grid }
+import ./grid_text
 import ./program { Program }
 import ./state { Refusal }
-import ./stock
+import ./stock { Stock }
 import ./words { Mistake }
 
-// `lines` has the number of each command's line in the file.
-pub type Job { pub readonly program: Program, pub readonly lines: List<Int> }
+pub type Job {
+  pub readonly program: Program,
+  pub readonly lines: List<Int>,  // the number of each command's line in the file
+  pub readonly metal: Grid,       // what's there before the first command
+}
   claim @lines.size == @program.commands.size
 
 pub data BadJob { line: Int, message: Text }
@@ -21,7 +26,7 @@ pub fn parse(text: Str) -> Job {
       if edit parsed is some(job) {
         job.add_line(line_words, index + 1)
       } else {
-        parsed = Job { program: Program.new(stock.parse(line_words)), lines: [] }
+        parsed = Job.new(stock.parse(line_words))
       }
     } catch e {
       fail match e {
@@ -39,7 +44,50 @@ pub fn parse(text: Str) -> Job {
   job
 }
 
+fn Job.new(block: Stock) -> Job {
+  Job { program: Program.new(block), lines: [], metal: Grid.uncut(block) }
+}
+
 fn Job.add_line(edit self, line: [Str], number: Int) {
-  @program.add(command.parse(line))
-  @lines.push(number)
+  match line {
+    ["metal", ..] => grid_text.read_line(edit @metal, line[1..])
+    else => {
+      @program.add(command.parse(line))
+      @lines.push(number)
+    }
+  }
+}
+
+// Returns the metal that may remain once the first `confirmed` commands have run.
+pub fn Job.metal_after(self, confirmed: Size) -> Grid {
+  require confirmed <= @program.commands.size
+
+  // A cell is as high as it was at the start, unless one of the confirmed cuts went that low over
+  // all of it.
+  claim @is_explained(result, confirmed)
+
+  var metal = @metal
+  for index in 0..confirmed {
+    invariant @is_explained(metal, index)
+
+    if @program.commands[index] is :cut(_) and @program.sweep(index) is some(move) {
+      metal.cut(move)
+    }
+  }
+
+  metal
+}
+
+pub spec fn Job.is_explained(self, metal: Grid, confirmed: Int) -> Bool {
+  metal.stock == @metal.stock
+    and confirmed <= @program.commands.size
+    and every row in 0..metal.heights.size {
+      every column in 0..metal.heights[row].size {
+        metal.heights[row][column] == @metal.heights[row][column] or any index in 0..confirmed {
+          @program.commands[index] is :cut(_)
+            and @program.sweep(index) is some(move)
+            and move.clears(metal.stock.square(row, column), metal.heights[row][column])
+        }
+      }
+    }
 }

@@ -60,3 +60,28 @@ test "an unrepeatable operation is closed, and begins and ends above the stock" 
   expect complaint(start + "unrepeatable a\n\n") == "6: {unended}"
   expect complaint(start + "end") == "6: this `end` has no `unrepeatable`"
 }
+
+const slot = header + ready + "rapid x 5 y 5\ncut z 3\ncut x 15\nrapid z 1\n"
+
+test "only the confirmed cuts remove metal, and a rapid move removes none" {
+  job = parse(slot)
+  expect grid_text.lines(job.metal_after(5)) == ""
+  expect grid_text.lines(job.metal_after(6)) == "metal 4 4*5 2*3 14*5\nmetal 5 4*5 2*3 14*5\n"
+  expect grid_text.lines(job.metal_after(7)) == "metal 4 4*5 12*3 4*5\nmetal 5 4*5 12*3 4*5\n"
+  expect job.metal_after(8) == job.metal_after(7)
+}
+
+test "a job can start from metal that's already been cut" {
+  left = parse(slot).metal_after(7)
+  expect parse(header + "home\n" + grid_text.lines(left)).metal == left
+}
+
+test "a row of metal has to fit the stock" {
+  expect complaint(header + "metal") == "2: expected `metal ROW COUNT*HEIGHT ...`"
+  expect complaint(header + "metal 10 20*1") == "2: `10` should be a whole number from 0 to 9"
+  expect complaint(header + "metal 0 20") == "2: `20` should be COUNT*HEIGHT"
+  expect complaint(header + "metal 0 19*1") == "2: a row of this stock has 20 cells"
+  expect complaint(header + "metal 0 19*1 2*1") == "2: a row of this stock has 20 cells"
+  expect complaint(header + "metal 0 20*6")
+    == "2: `6` should be millimeters from 0 to 5, with at most three decimals"
+}

@@ -2,6 +2,7 @@
 import ./command { Command }
 import ./state { Refusal, State }
 import ./stock { Stock }
+import ./sweep { Sweep }
 
 // `states[n]` is the state once the first n commands have run.
 pub type Program {
@@ -31,4 +32,12 @@ pub fn Program.add(edit self, take next: Command) {
   if @commands.is_empty() and next is not :home { fail Refusal.not_homed }
   @states.push(@last_state().after(next, @stock))
   @commands.push(next)
+}
+
+// Returns the straight path from before a command to after it, or none if there's no tool yet.
+pub fn Program.sweep(self, index: Size) -> Sweep? {
+  require index < @commands.size
+
+  tool = try @states[index].tool
+  Sweep { from: @states[index].tip, to: @states[index + 1].tip, diameter: tool.diameter }
 }

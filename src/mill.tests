@@ -1,0 +1,48 @@
+import ./grid_text
+import ./stock { Stock }
+import ./words
+
+fn Mill.run_lines(edit self, lines: Str) -> Duration {
+  var total = 0s
+  for line in lines.lines() { total += @run(command.parse(words.split(line))) }
+  total
+}
+
+// The tool is left at the end of a slot that's 2 mm deep.
+fn mill_in_slot() -> Mill {
+  block = Stock { width: 10_000, depth: 4000, top: 5000, cell: 1000, clearance: 5000 }
+  var mill = Mill.new(Grid.uncut(block))
+  _ = mill.run_lines(
+    "home\ntool 1 diameter 2\nspindle 900\nfeed 60\nrapid x 2 y 2\ncut z 3\ncut x 6"
+  )
+  mill
+}
+
+test "a cut lowers each cell whose middle it passes over" {
+  expect grid_text.lines(mill_in_slot().piece) == "metal 1 1*5 6*3 3*5\nmetal 2 1*5 6*3 3*5\n"
+}
+
+test "a rapid move may follow a slot or leave it upward, but may not go into metal" {
+  var mill = mill_in_slot()
+  expect mill.run_lines("rapid x 2\nrapid z 9\nrapid x 4\nrapid z 3") succeeds
+  before = copy mill
+  expect mill.run_lines(each("rapid x 8", "rapid z 2.9", "rapid y 9 z 6")) fails Alarm {
+    message: "a rapid move would hit metal",
+  }
+
+  expect mill == before
+}
+
+test "a move takes as long as its rate says" {
+  var mill = mill_in_slot()
+  expect mill.run_lines("cut x 9") == 3s
+  expect mill.run_lines("rapid z 8") == 60ms
+}
+
+test "after a reset, the tool is still in the metal, and the settings are gone" {
+  var mill = mill_in_slot()
+  mill.reset()
+  expect mill.state == State { tip: Point { x: 6000, y: 2000, z: 3000 } }
+  expect mill.run_lines("feed 60") fails Alarm { message: "the first command has to be `home`" }
+  expect mill.run_lines("home\ncut x 1") fails Alarm { message: "a move needs a tool" }
+}

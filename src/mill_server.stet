@@ -1,0 +1,95 @@
+// Puts the simulated mill on the network, for one feeder at a time.
+import io
+import net
+import queue
+import streams
+import system
+import tasks
+import ./command
+import ./grid_text
+import ./mill { Alarm, Mill }
+import ./protocol { BufferSize, Reply }
+import ./words
+
+// A computer that loses its power doesn't close its connections, so the mill gives up on a feeder
+// that leaves it with nothing to do for this long.
+const patience = 30s
+
+// How many times faster than a real mill it runs.
+pub type Speed = Int where 1 <= it <= 1_000_000_000
+
+pub data Options { buffer_size: BufferSize, speed: Speed, piece_file: Path? }
+
+pub fn serve(take machine: Mill, listener: net.Conn, options: Options) {
+  var serving = machine
+  Log.line("the mill is idle")
+  while listener.next_client() is :ok(feeder) {
+    serving.reset()
+    tasks.cancel_when(() => run_session(edit serving, feeder, options), () => turn_away(listener))
+    if options.piece_file is some(path) {
+      io.save(path, "{serving.piece.stock.line()}\n{grid_text.lines(serving.piece)}")
+    }
+
+    Log.line("the mill is idle")
+  }
+}
+
+fn turn_away(listener: net.Conn) {
+  while listener.next_client() is :ok(latecomer) { hang_up(latecomer, "the mill is busy") }
+}
+
+// One task fills the buffer while another empties it, so the commands that have arrived still run
+// after the feeder has died.
+fn run_session(edit machine: Mill, feeder: net.Conn, options: Options) {
+  queue.Queue<Text>.new(options.buffer_size).with_handle(buffer => {
+    tasks.cancel_when(
+      () => run_commands(edit machine, feeder, options, () => {
+        if tasks.limit_waits(patience, () => queue.pop(buffer)) is :ok(line) { line } else { none }
+      }),
+      () => {
+        // A line that's cut short is dropped, since `cut x 1` may have been `cut x 15`.
+        receive_lines(feeder, line => queue.put(buffer, line)) catch _ {}
+        queue.close(buffer)
+        _ = tasks.sleep(forever)
+      },
+    )
+  }) catch alarm {
+    Log.line("alarm: {system.unquoted_line(alarm.message)}")
+    hang_up(feeder, alarm.message)
+  }
+}
+
+fn receive_lines(feeder: net.Conn, put: fn(take Text) -> Bool) {
+  var lines = streams.LineReader.new_fail_fast(protocol.max_line_bytes)
+  while feeder.next_line(edit lines) and put(lines.line().utf8_lossy()) {}
+}
+
+fn run_commands(edit machine: Mill, feeder: net.Conn, options: Options, next_line: fn() -> Text?) {
+  greeting = next_line() else return
+  loaded = machine.piece.stock.line()
+  if greeting != loaded { fail Alarm { message: "the mill is loaded with `{loaded}`" } }
+  send_reply(feeder, :ready(options.buffer_size))
+
+  var finished = 0, time_owed = 0s
+  while next_line() is some(line) {
+    next = command.parse(words.split(line)) catch e { fail Alarm { message: e.message } }
+    time_owed += machine.run(next) / options.speed
+
+    // Short moves share one sleep, which can't be much less than a millisecond.
+    if time_owed >= 1ms { _ = tasks.sleep(replace(edit time_owed, 0s)) }
+
+    finished += 1
+    Console.print(next.line())
+    send_reply(feeder, :done(finished))
+  }
+}
+
+// The mill goes on with its buffer whether or not anyone hears this.
+fn send_reply(feeder: net.Conn, reply: Reply) { _ = Net.write(feeder, reply.line()) }
+
+// Closing with unread input would reset the connection, and the feeder could miss the alarm.
+fn hang_up(feeder: net.Conn, reason: Str) {
+  send_reply(feeder, :alarm(reason))
+  Net.shutdown(feeder)
+  tasks.limit_waits(2s, () => while feeder.next() is not none {}) catch _ {}
+}

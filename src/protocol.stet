@@ -1,0 +1,35 @@
+// What the feeder and the mill say to each other, a line at a time. The feeder sends its job's
+// `stock` line, waits for `ready`, and then sends commands.
+
+pub const max_line_bytes = 1024
+
+// How many commands the mill can hold that it hasn't finished.
+pub type BufferSize = Int where 1 <= it <= 10_000
+
+pub type Reply =
+  | ready(BufferSize)
+  | done(Size)   // how many of this connection's commands have finished
+  | alarm(Text)  // The mill has stopped, and has dropped the rest of its buffer.
+
+pub fn Reply.line(self) -> Text {
+  match self {
+    :ready(buffer_size) => "ready {buffer_size}\n"
+    :done(count) => "done {count}\n"
+    :alarm(message) => "alarm {message}\n"
+  }
+}
+
+pub fn parse_reply(line: [u8]) -> Reply? {
+  match (try line.utf8()).cut(' ') {
+    ("ready", some(size)) => :ready(try BufferSize.of(try size.to_int()))
+    ("done", some(count)) => :done(try Size.of(try count.to_int()))
+    ("alarm", some(message)) => :alarm(message)
+    else => none
+  }
+}
+
+test "a reply reads back as it was written" (reply: Reply) {
+  expect parse_reply(reply.line().trim_suffix("\n")) == reply
+}
+
+expect parse_reply(each("ready 0", "done -1", "done", "ok 1")) is none

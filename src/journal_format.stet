@@ -1,0 +1,75 @@
+// The bytes of one run's journal: a header, the job's text, and then a record for each change in
+// the run's progress. Every record has the same size and holds the totals, so only the last
+// matters.
+//
+//     rejoin-journal 1 run 9f3c51d2a07be614 job 2210 5d1e88a3
+//     stock 60 60 10 cell 0.5 clearance 15
+//     ...
+//     sent 0000000048 confirmed 0000000040 c20a17f6
+import crc
+import ./progress { Progress }
+
+const record_size = 46
+
+pub data Contents { run_id: Text, job_text: Text, progress: Progress }
+
+pub table Damage | message: Str {
+  header         | "its header isn't a journal's"
+  job            | "its copy of the job is damaged"
+  records        | "its last records are damaged"
+}
+
+// A journal is created with all of this at once, so it always has a record.
+pub fn beginning(run_id: Str, job_text: Str) -> Text {
+  "{header(run_id, job_text)}\n{job_text}\n{record(run_id, Progress {})}"
+}
+
+fn header(run_id: Str, job_text: [u8]) -> Text {
+  "rejoin-journal 1 run {run_id} job {job_text.size} {checksum(run_id, job_text)}"
+}
+
+pub fn record(run_id: Str, progress: Progress) -> Text {
+  counts = "sent {progress.sent.zero_pad(10)} confirmed {progress.confirmed.zero_pad(10)}"
+  "{counts} {checksum(run_id, counts)}\n"
+}
+
+// After a power cut, a file can end in bytes from an older file. The run's id keeps another
+// journal's records from passing for this one's.
+fn checksum(run_id: Str, bytes: [u8]) -> Text { crc.crc32(crc.crc32(0, run_id), bytes).hex(8) }
+
+pub fn parse(bytes: [u8]) -> Contents {
+  (first_line, some(rest)) = bytes.cut('\n') else fail Damage.header
+  ["rejoin-journal", "1", "run", run_id, "job", size_word, _] =
+    (first_line.utf8() else fail Damage.header).words().list() else fail Damage.header
+  size = size_word.to_int() else fail Damage.header
+  if not 0 <= size < rest.size or header(run_id, rest[..size]).bytes != first_line {
+    fail Damage.job
+  }
+
+  Contents {
+    run_id,
+    job_text: rest[..size].utf8() else fail Damage.job,
+    progress: last_progress(run_id, rest[size + 1..]) else fail Damage.records,
+  }
+}
+
+// Each record is synced before the next is written, so a crash can only tear the last. Nothing was
+// sent on the strength of a torn one. If more than that is wrong, what was sent can't be known.
+fn last_progress(run_id: Str, records: [u8]) -> Progress? {
+  for slot in reverse max(records.size.ceil_div(record_size) - 2, 0)..records.size / record_size {
+    bytes = records[slot * record_size..][..record_size]
+    if parse_record(run_id, bytes) is some(progress) { return progress }
+  }
+
+  none
+}
+
+fn parse_record(run_id: Str, bytes: [u8]) -> Progress? {
+  ["sent", sent_word, "confirmed", confirmed_word, _] =
+    (try bytes.utf8()).words().list() else return none
+  sent = try Size.of(try sent_word.to_int())
+  confirmed = try Size.of(try confirmed_word.to_int())
+  if confirmed > sent { return none }
+  progress = Progress { sent, confirmed }
+  if record(run_id, progress).bytes == bytes { progress } else { none }
+}

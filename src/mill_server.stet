@@ -11,10 +11,6 @@ import ./mill { Alarm, Mill }
 import ./protocol { BufferSize, Reply }
 import ./words
 
-// A computer that loses its power doesn't close its connections, so the mill gives up on a feeder
-// that leaves it with nothing to do for this long.
-const patience = 30s
-
 // How many times faster than a real mill it runs.
 pub type Speed = Int where 1 <= it <= 1_000_000_000
 
@@ -44,7 +40,11 @@ fn run_session(edit machine: Mill, feeder: net.Conn, options: Options) {
   queue.Queue<Text>.new(options.buffer_size).with_handle(buffer => {
     tasks.cancel_when(
       () => run_commands(edit machine, feeder, options, () => {
-        if tasks.limit_waits(patience, () => queue.pop(buffer)) is :ok(line) { line } else { none }
+        if tasks.limit_waits(protocol.patience, () => queue.pop(buffer)) is :ok(line) {
+          line
+        } else {
+          none
+        }
       }),
       () => {
         // A line that's cut short is dropped, since `cut x 1` may have been `cut x 15`.
@@ -76,12 +76,22 @@ fn run_commands(edit machine: Mill, feeder: net.Conn, options: Options, next_lin
     time_owed += machine.run(next) / options.speed
 
     // Short moves share one sleep, which can't be much less than a millisecond.
-    if time_owed >= 1ms { _ = tasks.sleep(replace(edit time_owed, 0s)) }
+    if time_owed >= 1ms { work_for(replace(edit time_owed, 0s), feeder) }
 
     finished += 1
     Console.print(next.line())
     send_reply(feeder, :done(finished))
   }
+}
+
+fn work_for(time: Duration, feeder: net.Conn) {
+  var left = time
+  while left > protocol.heartbeat and tasks.sleep(protocol.heartbeat) is :woke {
+    left -= protocol.heartbeat
+    send_reply(feeder, :working)
+  }
+
+  _ = tasks.sleep(left)
 }
 
 // The mill goes on with its buffer whether or not anyone hears this.

@@ -1,0 +1,74 @@
+// Keeps the mill's buffer full, and the journal ahead of the mill.
+import ./journal { Recorder }
+import ./link { Link, Trouble }
+import ./program { Program }
+import ./progress { Progress }
+import ./protocol { Reply }
+
+pub type Ending = finished | alarm(Text) | interrupted(Trouble)
+
+pub data Outcome { ending: Ending, progress: Progress }
+
+// Fails only if the journal can't be written, and then sends nothing more.
+pub fn feed(job: Program, edit mill: Link, edit recorder: Recorder) -> Outcome {
+  claim before Link.send(_, _, _, end) {
+    last Recorder.record(_, recorded) returned _ and recorded.sent == end
+  }
+
+  var progress = Progress {}
+  loop {
+    invariant progress.is_possible_for(job)
+
+    next = Progress { ..progress, sent: progress.send_limit(job, mill.buffer_size, false) }
+    recorder.record(next)
+
+    // A damaged last record looks like a torn one, and is ignored. With two, that can't hide the
+    // start of an operation.
+    if progress.starts_operation(next, job) { recorder.record(next) }
+
+    if next.confirmed == next.sent { return Outcome { ending: :finished, progress: next } }
+    replies = {
+      if next.sent > progress.sent { mill.send(job, progress.sent, next.sent) }
+      mill.receive()
+    } catch trouble {
+      return Outcome { ending: :interrupted(trouble), progress: next }
+    }
+
+    progress = next
+    if apply_replies(edit progress, replies) is some(ending) {
+      recorder.record(progress)
+      return Outcome { ending, progress }
+    }
+  }
+}
+
+// Counts the confirmations, and returns why the run can't go on if it can't.
+fn apply_replies(edit progress: Progress, replies: [Reply]) -> Ending? {
+  claim progress.sent == old progress.sent and progress.confirmed >= old progress.confirmed
+
+  // Only the mill's own word confirms a command.
+  claim every count in old progress.confirmed + 1..=progress.confirmed {
+    any reply in replies { reply is :done(finished) and finished == count }
+  }
+
+  for reply in replies {
+    match reply {
+      :done(count) if count == progress.confirmed + 1 and count <= progress.sent =>
+        progress.confirmed = count
+      :working => {}
+      :done(_) | :ready(_) => return :interrupted(:garbled)
+      :alarm(reason) => return :alarm(reason)
+    }
+  }
+
+  none
+}
+
+test "a confirmation that's out of turn, or of what wasn't sent, ends the run" {
+  var progress = Progress { sent: 2, confirmed: 0 }
+  expect apply_replies(edit progress, [:done(1), each(Reply.done(1), :done(3), :ready(8))])
+    == :interrupted(:garbled)
+  expect progress.confirmed == 1
+  expect apply_replies(edit progress, [:done(2), :done(3)]) == :interrupted(:garbled)
+  expect progress.confirmed == 2
+}

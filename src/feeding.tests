@@ -1,0 +1,102 @@
+import server/scenarios { CommandResult, HostProcess, becomes_true, partition, wait }
+import ./journal_format
+import ./progress { Progress }
+import ./shop { desk, failure, feed, sample_job, start_feeding, with_shop }
+
+fn recorded_progress() -> Progress? {
+  journal_format.parse(try desk().read_file_bytes("part/1.journal")).progress
+}
+
+fn commands_run(mill: HostProcess) -> Int { mill.stdout().lines().size }
+
+test "the mill runs each command once, in order" with scenarios {
+  with_shop(1, mill => {
+    expect feed("job") == CommandResult { stdout: "finished: 27 of 27 commands confirmed\n" }
+    expect mill.stdout() == sample_job.cut('\n').1
+    expect recorded_progress() == Progress { sent: 27, confirmed: 27 }
+  })
+}
+
+test "whatever fails, the mill has run all that's confirmed and only what's sent" with scenarios {
+  with_shop(20, mill => {
+    _ = simulate(() => feed("job"))
+    wait(40s)
+    desk().power_loss()
+    progress = recorded_progress() else Progress {}
+    expect progress.confirmed <= commands_run(mill) <= progress.sent
+    expect progress.sent - progress.confirmed <= 4
+  })
+}
+
+test "the start of an unrepeatable operation survives the loss of the last record" with scenarios {
+  with_shop(1, _ => {
+    _ = start_feeding("job")
+    expect becomes_true(1m, () => recorded_progress()?.confirmed == 27)
+    records = (desk().read_file("part/1.journal") else "").lines()
+    expect records.count(line => line.starts_with("sent 0000000019 confirmed 0000000015")) == 2
+  })
+}
+
+test "a crash in the job's own moves is reported with its line" with scenarios {
+  with_shop(1, _ => {
+    desk().write_file("careless", sample_job.replace("cut x 13", "rapid x 13"))
+    expect feed("careless")
+      == failure(3, "alarm at line 10: a rapid move would hit metal (8 of 27 commands confirmed)")
+
+    // The alarm arrives together with the last confirmation, so nothing more is sent.
+    expect recorded_progress() == Progress { sent: 11, confirmed: 8 }
+  })
+}
+
+test "a job that the mill won't take leaves no run in the journal" with scenarios {
+  with_shop(1, mill => {
+    desk().write_file("other", "stock 1 1 1 cell 1 clearance 1\nhome")
+    expect feed("other") == failure(
+      1,
+      "the job was refused: the mill is loaded with `stock 20 10 5 cell 1 clearance 5`",
+    )
+    mill.signal(:kill)
+    expect feed("job").exit_code == 1 and recorded_progress() is none
+  })
+}
+
+test "the feeder stops when the mill dies or the disk fills" with scenarios {
+  with_shop(1, mill => {
+    feeding = start_feeding("job")
+    wait(2s)
+    expect recorded_progress() == Progress { sent: 5, confirmed: 1 }
+    if each(true, false) {
+      mill.signal(:kill)
+      expect feeding.wait_for_exit(1m) == 3
+      expect feeding.stderr()
+        == "rejoin: the connection to the mill was lost (1 of 27 commands confirmed)\n"
+    } else {
+      desk().set_disk_fault(:full)
+      expect feeding.wait_for_exit(1m) == 3
+      expect feeding.stderr().starts_with("rejoin: stopped, since the journal can't be written: ")
+      wait(1m)
+      expect commands_run(mill) == 5
+    }
+  })
+}
+
+test "two feeders can't share a journal or a mill" with scenarios {
+  with_shop(1, mill => {
+    first = start_feeding("job")
+    wait(1s)
+    expect feed("job") == failure(1, "another rejoin is using this journal")
+    expect desk().run_command("feed job --mill server:7070 --journal other")
+      == failure(1, "the job was refused: the mill is busy")
+    expect first.wait_for_exit(1m) == 0 and commands_run(mill) == 27
+  })
+}
+
+test "the feeder waits for a long cut, but not for a silent mill" with scenarios {
+  with_shop(1, _ => {
+    desk().write_file("slow", sample_job.replace("feed 600", "feed 1"))
+    feeding = start_feeding("slow")
+    expect feeding.wait_for_exit(2m) is none
+    partition([desk()])
+    expect feeding.wait_for_exit(31s) == 3
+  })
+}

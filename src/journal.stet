@@ -1,0 +1,65 @@
+// A workpiece's journal is a folder with a file for each run: 1.journal, 2.journal and so on.
+import codec
+import io
+import ./job { Job }
+import ./journal_format
+import ./progress { Progress }
+
+pub data Run { number: Size, id: Text, job: Job, progress: Progress }
+
+pub type Problem = in_use | damaged(run: Size, reason: Text)
+
+pub fn Problem.message(self) -> Text {
+  match self {
+    :in_use => "another rejoin is using this journal"
+    :damaged(run, reason) => "{run}.journal can't be trusted: {reason}"
+  }
+}
+
+// Holds the folder's lock, which the kernel releases however the process ends.
+pub type Journal { folder: Path, lock: io.Lock }
+
+pub fn lock(folder: Path) -> Journal {
+  held = io.lock("{folder}/", 0s) catch io.Error { reason: :busy, .. } { fail Problem.in_use }
+  Journal { folder, lock: held }
+}
+
+// This needs no lock, though without one the run may still be going on.
+pub fn latest_run(folder: Path) -> Run? {
+  number = try io.list_names(folder).filter_map(run_number).max()
+  file = io.open(run_file(folder, number))
+  bytes = file.read_exact(0, file.size()) else fail file.error(:changed)
+  contents = journal_format.parse(bytes) catch damage {
+    fail Problem.damaged(number, damage.message)
+  }
+
+  fed = job.parse(contents.job_text) catch bad { fail Problem.damaged(number, bad.message) }
+  if not contents.progress.is_possible_for(fed.program) {
+    fail Problem.damaged(number, "its last record doesn't fit its job")
+  }
+
+  Run { number, id: contents.run_id, job: fed, progress: contents.progress }
+}
+
+fn run_file(folder: Path, number: Size) -> Path { "{folder}/{number}.journal" }
+
+fn run_number(name: Str) -> Size? { Size.of(try (try name.strip_suffix(".journal")).to_int()) }
+
+// Adds records to one run's file.
+pub type Recorder { run_id: Text, file: io.Appender }
+
+// The run keeps its own copy of the job, so it doesn't matter what becomes of the job's file.
+pub fn Journal.begin_run(self, number: Size, job_text: Str) -> Recorder {
+  run_id = codec.hex(Random.bytes(8))
+  path = run_file(@folder, number)
+  io.save_new(path, journal_format.beginning(run_id, job_text))
+  Recorder { run_id, file: io.open_appender(path) }
+}
+
+pub fn Recorder.record(edit self, progress: Progress) {
+  claim if succeeds { last io.Appender.sync returned _ }
+  claim before io.Appender.sync(_) { io.Appender.add returned _ }
+
+  @file.add(journal_format.record(@run_id, progress))
+  @file.sync()
+}

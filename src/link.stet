@@ -1,0 +1,63 @@
+// The feeder's end of the connection to the mill.
+import net
+import settings
+import streams
+import tasks
+import ./program { Program }
+import ./protocol { BufferSize, Reply }
+import ./stock { Stock }
+
+pub type Link {
+  connection: net.Conn,
+  lines: streams.LineReader,
+  pub readonly buffer_size: BufferSize,
+}
+
+pub type Trouble = refused(Text) | lost | garbled
+
+pub fn Trouble.message(self) -> Text {
+  match self {
+    :refused(reason) => "the job was refused: {reason}"
+    :lost => "the connection to the mill was lost"
+    :garbled => "the mill's reply made no sense"
+  }
+}
+
+pub fn connect(mill: settings.Peer, block: Stock) -> Link {
+  connection = net.connect(mill.host, mill.port)
+  var lines = streams.LineReader.new_fail_fast(protocol.max_line_bytes)
+  connection.add("{block.line()}\n")
+  if not tasks.limit_waits(protocol.patience, () => connection.next_line(edit lines)) {
+    fail Trouble.lost
+  }
+
+  match protocol.parse_reply(lines.line()) {
+    some(:ready(buffer_size)) => Link { connection, lines, buffer_size }
+    some(:alarm(reason)) => fail Trouble.refused(reason)
+    some(:working | :done(_)) | none => fail Trouble.garbled
+  }
+}
+
+pub fn Link.send(self, job: Program, start: Size, end: Size) {
+  text = job.commands[start..end].map(next => "{next.line()}\n").join("")
+  @connection.add(text) catch _ { fail Trouble.lost }
+}
+
+// Waits for a reply, and returns all that have arrived.
+pub fn Link.receive(edit self) -> List<Reply> {
+  has_line = tasks.limit_waits(
+    protocol.patience,
+    () => @connection.next_line(edit @lines),
+  ) catch _ {
+    fail Trouble.lost
+  }
+
+  if not has_line { fail Trouble.lost }
+
+  var replies = List<Reply>(), nothing_new = List<u8>()
+  loop {
+    replies.push(protocol.parse_reply(@lines.line()) else fail Trouble.garbled)
+    has_more = @lines.next_from_buffer(edit nothing_new, false) catch _ { fail Trouble.garbled }
+    if not has_more { return replies }
+  }
+}

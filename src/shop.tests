@@ -1,0 +1,60 @@
+// A simulated shop, for tests that run the real main: a mill, and a desk with a computer on it.
+import server/scenarios { CommandResult, HostProcess, TestHost, host, start_command, wait }
+import ./main
+
+// It cuts a slot, taps a hole with a second tool, and cuts across with the first again.
+pub const sample_job = """
+  stock 20 10 5 cell 1 clearance 5
+  home
+  tool 1 diameter 4
+  offset x 0 y 0 z 5
+  spindle 9000
+  feed 600
+  rapid x 3 y 3 z 1
+  cut z -2
+  cut x 8
+  cut x 13
+  cut x 17
+  rapid z 1
+  tool 2 diameter 3
+  length 0.5
+  feed 210
+  rapid x 10 y 8
+  unrepeatable tap
+  spindle 300
+  cut z -4.5
+  spindle -300
+  cut z 1
+  end
+  tool 1 diameter 4
+  spindle 9000
+  rapid x 17 y 3
+  cut z -1
+  cut y 9
+  home
+
+  """
+
+pub const feed_options = "--mill server:7070 --journal part"
+
+pub fn desk() -> TestHost { host("desk") }
+
+// The scene is given the mill's process, which prints each command that it has run.
+pub fn with_shop(speed: Int, scene: fn(HostProcess)) {
+  scenarios.run(main.main, autostart: false, files: [("job", sample_job)], () => {
+    mill = start_command("mill job --listen 0.0.0.0:7070 --buffer 4 --speed {speed} --piece piece")
+    desk().write_file("job", sample_job)
+    wait(1s)
+    scene(mill)
+  })
+}
+
+pub fn feed(job_file: Str) -> CommandResult { desk().run_command("feed {job_file} {feed_options}") }
+
+pub fn start_feeding(job_file: Str) -> HostProcess {
+  desk().start_command("feed {job_file} {feed_options}")
+}
+
+pub fn failure(exit_code: Int, message: Str) -> CommandResult {
+  CommandResult { exit_code, stderr: "rejoin: {message}\n" }
+}

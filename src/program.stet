@@ -11,6 +11,7 @@ pub type Program {
   pub readonly states: List<State>,
 }
   claim @states.size == @commands.size + 1
+  claim @states[0] == State { tip: @stock.home() }
   claim every i in 0..@commands.size { leads_to(@states[i], @commands[i], @stock, @states[i + 1]) }
 
 spec fn leads_to(before: State, next: Command, block: Stock, after: State) -> Bool {

@@ -113,3 +113,56 @@ pub fn Sweep.bounds(self) -> Bounds {
 }
 
 pub fn Sweep.lowest_z(self) -> Coordinate { min(@from.z, @to.z) }
+
+// So metal that's outside the bounds, or below `lowest_z`, is out of the cutter's way.
+pub proof fn stays_in_bounds(move: Sweep, step: Step, x: Int, y: Int) {
+  require move.reaches(step, x, y)
+
+  claim move.bounds().left <= x <= move.bounds().right
+  claim move.bounds().front <= y <= move.bounds().back
+  claim place(move.from.z, move.to.z, step) >= move.lowest_z() * steps
+
+  across = x * steps - place(move.from.x, move.to.x, step)
+  along = y * steps - place(move.from.y, move.to.y, step)
+  within_radius(across, along, move.diameter * steps)
+  between_ends(move.from.x, move.to.x, step)
+  between_ends(move.from.y, move.to.y, step)
+  between_ends(move.from.z, move.to.z, step)
+}
+
+proof fn within_radius(across: Int, along: Int, diameter: Int) {
+  require diameter >= 0 and 4 * (across * across + along * along) <= diameter * diameter
+
+  claim -diameter <= 2 * across <= diameter and -diameter <= 2 * along <= diameter
+}
+
+proof fn between_ends(from: Int, to: Int, step: Step) {
+  claim min(from, to) * steps <= place(from, to, step) <= max(from, to) * steps
+}
+
+// So testing a square's corners is enough.
+pub proof fn corners_suffice(move: Sweep, step: Step, square: Square, height: Int, x: Int, y: Int) {
+  require move.clears_at(step, square, height)
+  require square.x <= x <= square.x + square.size and square.y <= y <= square.y + square.size
+
+  claim move.reaches(step, x, y)
+
+  middle_x = place(move.from.x, move.to.x, step)
+  middle_y = place(move.from.y, move.to.y, step)
+  an_end_is_furthest(
+    square.x * steps - middle_x,
+    x * steps - middle_x,
+    (square.x + square.size) * steps - middle_x,
+  )
+  an_end_is_furthest(
+    square.y * steps - middle_y,
+    y * steps - middle_y,
+    (square.y + square.size) * steps - middle_y,
+  )
+}
+
+proof fn an_end_is_furthest(low: Int, inner: Int, high: Int) {
+  require low <= inner <= high
+
+  claim inner * inner <= low * low or inner * inner <= high * high
+}

@@ -1,0 +1,64 @@
+// Builds the commands that take a mill that has forgotten everything to the entry point.
+import ./command { Command, Target }
+import ./grid { Grid }
+import ./program { Program }
+import ./state { State }
+import ./sweep { Sweep }
+import ./units { Coordinate }
+
+// Inside the stock, the last rapid move stops this many microns above the highest metal.
+const margin = 1000
+
+// Nobody knows where the tool is, so the approach begins with `home`, which lifts it at a feed
+// rate.
+pub fn build(metal: Grid, goal: State) -> Program {
+  require not goal.in_operation and (goal.is_above(metal.stock) or goal.can_cut())
+
+  claim if succeeds { result.stock == metal.stock and result.last_state() == goal }
+  claim if succeeds { result.commands.first() == some(Command.home) }
+  claim if succeeds {
+    every index in 0..result.commands.size { is_harmless(result, index, metal, goal) }
+  }
+
+  var approach = Program.new(metal.stock)
+  approach.add(:home)
+  if goal.tool is some(tool) { approach.add(:tool(tool)) }
+  approach.add(:offset(goal.offset))
+  approach.add(:length(goal.length))
+  if goal.feed is some(rate) { approach.add(:feed(rate)) }
+  approach.add(:spindle(goal.spindle))
+  approach.add(:coolant(goal.has_coolant))
+  if goal.tip == metal.stock.home() { return approach }
+
+  hover = hover_height(metal, goal)
+  approach.add(:rapid(Target { x: goal.tip.x - goal.offset.x, y: goal.tip.y - goal.offset.y }))
+  approach.add(:rapid(at_height(hover, goal)))
+  if goal.tip.z < hover { approach.add(:cut(at_height(goal.tip.z, goal))) }
+  approach
+}
+
+// A rapid move stays above all the metal that may be near it, and a cut only goes straight down to
+// the goal.
+pub spec fn is_harmless(approach: Program, index: Int, metal: Grid, goal: State) -> Bool {
+  0 <= index < approach.commands.size and match approach.commands[index] {
+    :rapid(_) => approach.sweep(index) is some(move)
+      and metal.is_clear_above(move.bounds(), move.lowest_z() - 1)
+    :cut(_) => approach.sweep(index) is some(move)
+      and move.to == goal.tip
+      and move.from.x == move.to.x
+      and move.from.y == move.to.y
+      and move.from.z > move.to.z
+    :unrepeatable(_) | :end => false
+    :home | :tool(_) | :offset(_) | :length(_) | :spindle(_) | :feed(_) | :coolant(_) => true
+  }
+}
+
+// How low the tool can go over the goal by a rapid move.
+fn hover_height(metal: Grid, goal: State) -> Coordinate {
+  if goal.is_above(metal.stock) { return goal.tip.z }
+  tool = goal.tool else panic("only a tool can leave home")
+  footprint = Sweep { from: goal.tip, to: goal.tip, diameter: tool.diameter }.bounds()
+  max(goal.tip.z, metal.highest_in(footprint) + margin)
+}
+
+fn at_height(z: Coordinate, goal: State) -> Target { Target { z: z - goal.offset.z - goal.length } }

@@ -20,6 +20,8 @@ pub fn lines(metal: Grid) -> Text {
 
 // `line` is the words that come after `metal`.
 pub fn read_line(edit metal: Grid, line: [Str]) {
+  claim metal.stock == old metal.stock
+
   [row_word, ..] = line else fail mistake("expected `metal ROW COUNT*HEIGHT ...`")
   row = words.whole_number(row_word, 0, metal.stock.rows() - 1)
   columns = metal.stock.columns()

@@ -9,9 +9,11 @@ import ./words { Mistake }
 
 pub type Job {
   pub readonly program: Program,
-  pub readonly lines: List<Int>,  // the number of each command's line in the file
-  pub readonly metal: Grid,       // what's there before the first command
+  pub readonly lines: List<Int>,         // the number of each command's line in the file
+  pub readonly metal: Grid,              // what's there before the first command
+  pub readonly continues: Text? = none,  // the id of the run that it's a restart of
 }
+  claim @metal.stock == @program.stock
   claim @lines.size == @program.commands.size
 
 pub data BadJob { line: Int, message: Text }
@@ -50,6 +52,7 @@ fn Job.new(block: Stock) -> Job {
 
 fn Job.add_line(edit self, line: [Str], number: Int) {
   match line {
+    ["continues", run_id] if @continues is none => @continues = run_id
     ["metal", ..] => grid_text.read_line(edit @metal, line[1..])
     else => {
       @program.add(command.parse(line))

@@ -7,11 +7,14 @@ import ./progress { Progress }
 
 pub data Run { number: Size, id: Text, job: Job, progress: Progress }
 
-pub type Problem = in_use | damaged(run: Size, reason: Text)
+pub type Problem = in_use | empty | out_of_turn | damaged(run: Size, reason: Text)
 
 pub fn Problem.message(self) -> Text {
   match self {
     :in_use => "another rejoin is using this journal"
+    :empty => "this journal has no run"
+    :out_of_turn =>
+      "only a restart of this journal's latest run can be fed. A new workpiece needs a new journal"
     :damaged(run, reason) => "{run}.journal can't be trusted: {reason}"
   }
 }
@@ -44,6 +47,15 @@ pub fn latest_run(folder: Path) -> Run? {
 fn run_file(folder: Path, number: Size) -> Path { "{folder}/{number}.journal" }
 
 fn run_number(name: Str) -> Size? { Size.of(try (try name.strip_suffix(".journal")).to_int()) }
+
+// Returns the number of the run that would feed this job. Feeding the first job again, or an old
+// restart, could repeat an operation or crash into metal, so each job has to follow the last run.
+pub fn next_run_number(latest: Run?, next: Job) -> Size {
+  claim succeeds == (next.continues == latest?.id)
+
+  if next.continues != latest?.id { fail Problem.out_of_turn }
+  (latest?.number else 0) + 1
+}
 
 // Adds records to one run's file.
 pub type Recorder { run_id: Text, file: io.Appender }

@@ -5,6 +5,7 @@ import io
 import net
 import settings
 import system
+import ./entry { Operation, Undecided, Verdict }
 import ./feeder
 import ./job { BadJob }
 import ./journal
@@ -12,17 +13,26 @@ import ./link { Trouble }
 import ./mill { Mill }
 import ./mill_server { Speed }
 import ./protocol { BufferSize }
+import ./restart
 
 // Feeds a job to a mill, and plans a safe restart if it's interrupted.
 type Rejoin =
   | check(job: cli.File)              // look for mistakes in a job
   | feed(job: cli.File, FeedOptions)  // send a job to the mill
+  | plan(PlanOptions)                 // save a job that continues the journal's latest run
   | mill(job: cli.File, MillOptions)  // simulate a mill that's loaded with a job's stock
 
 data FeedOptions {
   mill: settings.Peer,  // where the mill listens
   journal: cli.File,    // the folder for this workpiece's journal
 }
+
+data PlanOptions {
+  journal: cli.File,  // the folder of this workpiece's journal
+  out: cli.File,      // where to save the new job
+  done: Text?,        // the unrepeatable operation that's in doubt has been finished
+  redo: Text?,        // it's safe to run from its start
+} where done is none or redo is none, "give --done or --redo, but not both"
 
 data MillOptions {
   listen: net.Address,     // where feeders connect
@@ -33,12 +43,18 @@ data MillOptions {
 
 Rejoin is cli.Cli
 FeedOptions is cli.Cli { mill as "--mill HOST:PORT", journal as "--journal FOLDER" }
+
+PlanOptions is cli.Cli {
+  journal as "--journal FOLDER", done as "--done NAME", redo as "--redo NAME"
+}
+
 MillOptions is cli.Cli { listen as "--listen HOST:PORT" }
 
-table Exit    | code: u8 {
-  done        | 0
-  failed      | 1
-  interrupted | 3
+table Exit        | code: u8 {
+  done            | 0
+  failed          | 1
+  interrupted     | 3
+  needs_machinist | 4
 }
 
 fn check(path: Path) {
@@ -51,13 +67,11 @@ fn feed(path: Path, mill: settings.Peer, folder: Path) -> Exit {
   fed = job.parse(text)
   io.make_folders(folder)
   locked = journal.lock(folder)
-  if journal.latest_run(folder) is not none {
-    return report(:failed, "this journal already has a run")
-  }
+  number = journal.next_run_number(journal.latest_run(folder), fed)
 
   // If the mill won't take the job, the journal stays as it was.
   var connection = link.connect(mill, fed.program.stock)
-  var recorder = locked.begin_run(1, text)
+  var recorder = locked.begin_run(number, text)
   outcome = feeder.feed(fed.program, edit connection, edit recorder) catch e {
     return report(:interrupted, "stopped, since the journal can't be written: {e.unquoted()}")
   }
@@ -77,6 +91,44 @@ fn feed(path: Path, mill: settings.Peer, folder: Path) -> Exit {
   }
 }
 
+fn PlanOptions.verdict(self) -> Verdict? {
+  @done.map(name => Verdict.done(name)) else @redo.map(name => Verdict.redo(name))
+}
+
+fn plan(folder: Path, out: Path, verdict: Verdict?) -> Exit {
+  _locked = journal.lock(folder)  // So the run is over, and can't go any further.
+  last = journal.latest_run(folder) else fail journal.Problem.empty
+  if last.progress.confirmed == last.job.program.size() {
+    return report(:failed, "run {last.number} finished, so there's nothing to restart")
+  }
+
+  planned = restart.plan(last, verdict) catch undecided {
+    return match undecided {
+      :nothing_in_doubt =>
+        report(:failed, "no operation is in doubt, so leave out --done and --redo")
+      :needs_machinist(operation) => {
+        Console.print(question_for_machinist(last, operation))
+        :needs_machinist
+      }
+    }
+  }
+
+  io.save_new(out, planned.job_text(last))
+  Console.print("saved a job that continues run {last.number} from {planned.place(last)}")
+  :done
+}
+
+fn question_for_machinist(last: journal.Run, operation: Operation) -> Text {
+  name = operation.name
+  lines = "lines {last.job.lines[operation.start]} to {last.job.lines[operation.end - 1]}"
+  """
+    Nobody knows how far `{name}` got ({lines}), and it's unrepeatable.
+    Once the mill has stopped, free the tool and look at the workpiece. Then plan again with:
+      --done {name}  if it's finished, by the mill or by hand
+      --redo {name}  if it's safe to run from its start
+    """
+}
+
 fn simulate_mill(path: Path, options: MillOptions) {
   machine = Mill.new(job.parse(io.read_text(path)).metal)
   listener = net.listen(options.listen.host, options.listen.port)
@@ -91,6 +143,7 @@ fn run(request: Rejoin) -> Exit {
   match request {
     :check(file) => check(file.path())
     :feed(file, options) => return feed(file.path(), options.mill, options.journal.path())
+    :plan(options) => return plan(options.journal.path(), options.out.path(), options.verdict())
     :mill(file, options) => simulate_mill(file.path(), options)
   }
 

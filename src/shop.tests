@@ -58,3 +58,7 @@ pub fn start_feeding(job_file: Str) -> HostProcess {
 pub fn failure(exit_code: Int, message: Str) -> CommandResult {
   CommandResult { exit_code, stderr: "rejoin: {message}\n" }
 }
+
+pub fn plan(arguments: Str) -> CommandResult {
+  desk().run_command("plan --journal part {arguments}")
+}

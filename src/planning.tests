@@ -1,0 +1,139 @@
+import server/scenarios { CommandResult, HostProcess, read_file, wait }
+import ./shop { desk, failure, feed, plan, start_feeding, with_shop }
+
+// What the sample job makes when nothing goes wrong.
+const good_piece = """
+  stock 20 10 5 cell 1 clearance 5
+  metal 1 2*5 16*3 2*5
+  metal 2 1*5 18*3 1*5
+  metal 3 1*5 18*3 1*5
+  metal 4 2*5 16*3 1*4 1*5
+  metal 5 15*5 4*4 1*5
+  metal 6 15*5 4*4 1*5
+  metal 7 9*5 2*1 4*5 4*4 1*5
+  metal 8 9*5 2*1 4*5 4*4 1*5
+  metal 9 15*5 4*4 1*5
+
+  """
+
+// Cuts the computer's power just after the mill has run a command, and lets the mill run dry.
+fn interrupt(job_file: Str, mill: HostProcess, after: Str) {
+  seen = mill.stdout().size
+  feeding = start_feeding(job_file)
+  while not mill.stdout()[seen..].contains("{after}\n") {
+    expect feeding.exit_code() is none
+    wait(50ms)
+  }
+
+  wait(100ms)
+  desk().power_loss()
+  wait(1m)
+}
+
+fn taps(mill: HostProcess) -> Int { mill.stdout().count("unrepeatable tap") }
+
+test "an uninterrupted job makes the good piece, and leaves nothing to restart" with scenarios {
+  with_shop(1, _ => {
+    expect feed("job").exit_code == 0
+    wait(1s)
+    expect read_file("piece") == good_piece
+    expect plan("--out rest") == failure(1, "run 1 finished, so there's nothing to restart")
+  })
+}
+
+test "a job that's interrupted in a slot continues from the confirmed cuts" with scenarios {
+  with_shop(1, mill => {
+    interrupt("job", mill, "cut x 13")
+    expect mill.stdout().contains("cut x 17\n")  // The mill got further than the journal knows.
+    expect plan("--out rest")
+      == CommandResult { stdout: "saved a job that continues run 1 from line 10\n" }
+
+    rest = desk().read_file("rest") else ""
+    expect rest.contains("""
+      # The approach.
+      home
+      tool 1 diameter 4
+      offset x 0 y 0 z 5
+      length 0
+      feed 600
+      spindle 9000
+      coolant off
+      rapid x 8 y 3
+      rapid z 1
+      cut z -2
+
+      # The job of run 1, from line 10.
+      cut x 13
+      cut x 17
+      """)
+    expect rest.ends_with("starts.\nmetal 2 2*5 12*3 6*5\nmetal 3 2*5 12*3 6*5\n")
+
+    expect feed("rest").exit_code == 0
+    wait(1s)
+    expect read_file("piece") == good_piece and taps(mill) == 1
+  })
+}
+
+test "an interrupted tap waits for the machinist" with scenarios {
+  with_shop(1, mill => {
+    interrupt("job", mill, "unrepeatable tap")
+    question = """
+      Nobody knows how far `tap` got (lines 17 to 22), and it's unrepeatable.
+      Once the mill has stopped, free the tool and look at the workpiece. Then plan again with:
+        --done tap  if it's finished, by the mill or by hand
+        --redo tap  if it's safe to run from its start
+
+      """
+    expect plan("--out rest") == CommandResult { exit_code: 4, stdout: question }
+    expect plan("--out rest --done drill").exit_code == 4
+    expect plan("--out rest --done tap --redo tap").exit_code == 2
+    expect desk().read_file("rest") is none
+
+    is_done = each(true, false)
+    expect plan(if is_done { "--out rest --done tap" } else { "--out rest --redo tap" }).exit_code
+      == 0
+    expect feed("rest").exit_code == 0
+    wait(1s)
+    expect read_file("piece") == good_piece and taps(mill) == if is_done { 1 } else { 2 }
+  })
+}
+
+test "a restart can be restarted, and only the newest one can be fed" with scenarios {
+  with_shop(1, mill => {
+    out_of_turn = failure(
+      1,
+      "only a restart of this journal's latest run can be fed. A new workpiece needs a new journal",
+    )
+    interrupt("job", mill, "cut x 8")
+    expect feed("job") == out_of_turn
+    expect plan("--out second").exit_code == 0
+    expect desk().run_command("feed second --mill server:7070 --journal other") == out_of_turn
+
+    interrupt("second", mill, "rapid x 17 y 3")
+    expect feed("second") == out_of_turn
+    expect plan("--out third").exit_code == 0
+    expect feed("third").exit_code == 0
+    wait(1s)
+    expect read_file("piece") == good_piece and taps(mill) == 1
+  })
+}
+
+test "plan refuses a live, empty or damaged journal, and replaces no file" with scenarios {
+  with_shop(1, _ => {
+    desk().write_file("part/notes.txt", "")
+    expect plan("--out rest") == failure(1, "this journal has no run")
+
+    feeding = start_feeding("job")
+    wait(1s)
+    expect plan("--out rest") == failure(1, "another rejoin is using this journal")
+    feeding.signal(:kill)
+    expect plan("--out job") == failure(1, "job: it already exists")
+    expect plan("--out rest --done tap")
+      == failure(1, "no operation is in doubt, so leave out --done and --redo")
+
+    saved = desk().read_file("part/1.journal") else ""
+    desk().write_file("part/1.journal", saved.replace("cut x 8", "cut x 9"))
+    expect plan("--out rest")
+      == failure(1, "1.journal can't be trusted: its copy of the job is damaged")
+  })
+}

@@ -1,0 +1,54 @@
+// Makes the job that continues an interrupted run.
+import ./approach
+import ./entry { Verdict }
+import ./grid { Grid }
+import ./grid_text
+import ./journal { Run }
+import ./program { Program }
+
+// `entry` is the index of the first of the old job's commands that's kept.
+pub data Restart { entry: Size, metal: Grid, approach: Program }
+
+pub fn plan(run: Run, verdict: Verdict?) -> Restart {
+  require run.progress.is_possible_for(run.job.program)
+
+  claim if succeeds { run.job.is_explained(result.metal, run.progress.confirmed) }
+  claim if succeeds {
+    result.entry == entry.choose(run.job.program, run.progress, verdict)
+  }
+
+  claim if succeeds {
+    result.approach.last_state() == run.job.program.states[result.entry]
+  }
+
+  claim if succeeds {
+    every index in 0..result.approach.commands.size {
+      approach.is_harmless(result.approach, index, result.metal, result.approach.last_state())
+    }
+  }
+
+  entry_index = entry.choose(run.job.program, run.progress, verdict)
+  metal = run.job.metal_after(run.progress.confirmed)
+  way_in = approach.build(metal, run.job.program.states[entry_index]) catch refusal {
+    panic("the mill would refuse the approach: {refusal.message}")
+  }
+
+  Restart { entry: entry_index, metal, approach: way_in }
+}
+
+// Says where the restart enters the job that was interrupted.
+pub fn Restart.place(self, run: Run) -> Text {
+  if run.job.lines.get(@entry) is some(line) { "line {line}" } else { "the end" }
+}
+
+pub fn Restart.job_text(self, run: Run) -> Text {
+  var text = "{@metal.stock.line()}\ncontinues {run.id}\n\n# The approach.\n"
+  for next in @approach.commands { text.add("{next.line()}\n") }
+
+  text.add("\n# The job of run {run.number}, from {@place(run)}.\n")
+  for next in run.job.program.commands[@entry..] { text.add("{next.line()}\n") }
+
+  text.add("\n# The metal that may be there when this job starts.\n")
+  text.add(grid_text.lines(@metal))
+  text
+}

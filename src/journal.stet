@@ -44,6 +44,15 @@ pub fn latest_run(folder: Path) -> Run? {
   Run { number, id: contents.run_id, job: fed, progress: contents.progress }
 }
 
+// With the lock held, the run is over. But its feeder may have been killed before a sync, so this
+// syncs the file, or a power cut could take back what the caller has acted on.
+pub fn Journal.ended_run(self) -> Run? {
+  run = try latest_run(@folder)
+  io.sync(run_file(@folder, run.number))
+  io.sync(@folder)
+  run
+}
+
 fn run_file(folder: Path, number: Size) -> Path { "{folder}/{number}.journal" }
 
 fn run_number(name: Str) -> Size? { Size.of(try (try name.strip_suffix(".journal")).to_int()) }

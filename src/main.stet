@@ -67,7 +67,7 @@ fn feed(path: Path, mill: settings.Peer, folder: Path) -> Exit {
   fed = job.parse(text)
   io.make_folders(folder)
   locked = journal.lock(folder)
-  number = journal.next_run_number(journal.latest_run(folder), fed)
+  number = journal.next_run_number(locked.ended_run(), fed)
 
   // If the mill won't take the job, the journal stays as it was.
   var connection = link.connect(mill, fed.program.stock)
@@ -96,8 +96,8 @@ fn PlanOptions.verdict(self) -> Verdict? {
 }
 
 fn plan(folder: Path, out: Path, verdict: Verdict?) -> Exit {
-  _locked = journal.lock(folder)  // So the run is over, and can't go any further.
-  last = journal.latest_run(folder) else fail journal.Problem.empty
+  locked = journal.lock(folder)
+  last = locked.ended_run() else fail journal.Problem.empty
   if last.progress.confirmed == last.job.program.size() {
     return report(:failed, "run {last.number} finished, so there's nothing to restart")
   }

@@ -30,7 +30,8 @@ fn interrupt(job_file: Str, mill: HostProcess, after: Str) {
   wait(1m)
 }
 
-fn taps(mill: HostProcess) -> Int { mill.stdout().count("unrepeatable tap") }
+// How many times the tap has gone into its hole.
+fn taps(mill: HostProcess) -> Int { mill.stdout().count("cut z -4.5\n") }
 
 test "an uninterrupted job makes the good piece, and leaves nothing to restart" with scenarios {
   with_shop(1, _ => {
@@ -135,5 +136,38 @@ test "plan refuses a live, empty or damaged journal, and replaces no file" with 
     desk().write_file("part/1.journal", saved.replace("cut x 8", "cut x 9"))
     expect plan("--out rest")
       == failure(1, "1.journal can't be trusted: its copy of the job is damaged")
+  })
+}
+
+// Does what a machinist would, whatever state the journal is in, until the job is finished.
+fn finish_the_piece(mill: HostProcess) {
+  wait(1m)
+  var planned = plan("--out last")
+  if planned.exit_code == 4 {
+    planned = plan(if taps(mill) == 0 { "--out last --redo tap" } else { "--out last --done tap" })
+  }
+
+  if planned.stderr.contains("finished") { return }
+  expect feed(if planned.exit_code == 0 { "last" } else { "job" }).exit_code == 0
+  wait(1s)
+}
+
+test "whatever fails during the job, the piece comes out good and is tapped once" with scenarios {
+  with_shop(20, mill => {
+    _ = simulate(() => feed("job"))
+    if mill.exit_code() is not none { return }  // The workpiece only existed in the mill's memory.
+    finish_the_piece(mill)
+    expect read_file("piece") == good_piece and taps(mill) == 1
+  })
+}
+
+test "whatever fails during the restart, the piece comes out good and is tapped once"
+    with scenarios {
+  with_shop(1, mill => {
+    interrupt("job", mill, "cut x 13")
+    simulate(() => if plan("--out rest").exit_code == 0 { _ = feed("rest") })
+    if mill.exit_code() is not none { return }
+    finish_the_piece(mill)
+    expect read_file("piece") == good_piece and taps(mill) == 1
   })
 }

@@ -1,0 +1,166 @@
+// Generated jobs are interrupted at generated moments, and are judged by the simulated mill.
+import ./command { Command, Target, Tool }
+import ./job { Job }
+import ./mill { Mill }
+import ./progress { Progress }
+import ./sweep { Sweep }
+import ./units { Point }
+
+const stock_line = "stock 10 8 4 cell 1 clearance 3\n"
+
+// Lengths are in quarters of a millimeter, so that the middle of a move is a whole micron.
+type Across = Int where -4 <= it <= 44
+type Up = Int where -2 <= it <= 20
+type Shift = Int where -4 <= it <= 4
+
+type Action =
+  | cut(Across, Across, Up)
+  | level_cut(Across, Across)
+  | rapid(Across, Across, Up)
+  | hop(Across, Across)
+  | change_tool(Shift)
+  | shift(Shift, Shift, Shift)
+  | pause_spindle
+  | tap(Across, Across, Up)
+
+type Actions = List<Action> where it.size <= 25
+
+fn place(x: Int, y: Int) -> Target { Target { x: x * 250, y: y * 250 } }
+fn place_at(x: Int, y: Int, z: Int) -> Target { Target { ..place(x, y), z: z * 250 } }
+
+const lift = Command.rapid(Target { z: 6500 })
+
+fn Action.commands(self, name: Str) -> List<Command> {
+  match self {
+    :cut(x, y, z) => [:cut(place_at(x, y, z))]
+    :level_cut(x, y) => [:cut(place(x, y))]
+    :rapid(x, y, z) => [:rapid(place_at(x, y, z))]
+    :hop(x, y) => [lift, :rapid(place(x, y))]
+    :change_tool(size) => [
+      lift,
+      :tool(Tool { number: size + 5, diameter: (size + 5) * 750 }),
+      :spindle(800),
+    ]
+    :shift(x, z, length) => [:offset(Point { x: x * 250, y: 0, z: z * 250 }), :length(length * 250)]
+    :pause_spindle => [:spindle(0), :coolant(true), :spindle(700), :feed(50)]
+    :tap(x, y, z) => [
+      lift,
+      :rapid(place(x, y)),
+      :unrepeatable(name),
+      :cut(Target { z: z * 250 }),
+      :cut(Target { z: 6500 }),
+      :end,
+    ]
+  }
+}
+
+// Returns a job without the rapid moves that would crash, and a mill that has run all of it.
+fn sound_job(actions: [Action]) -> (Job, Mill) {
+  var text = stock_line + "home\ntool 1 diameter 5\nspindle 900\nfeed 100\ncut x 4 y 4 z 2\n"
+  start = job.parse(text)
+  var machine = Mill.new(start.metal)
+  for next in start.program.commands { _ = machine.run(next) }
+  for number, action in actions {
+    for next in action.commands("tap{number}") {
+      _ = machine.run(next) catch _ { continue }
+      text.add("{next.line()}\n")
+    }
+  }
+
+  (job.parse(text), machine)
+}
+
+// The mill got `ahead` commands further than the journal knows, and perhaps halfway through one
+// more.
+data Crash { confirmed: u8, ahead: u8, is_mid_move: Bool }
+type Crashes = List<Crash> where 1 <= it.size <= 4
+
+type Bench { machine: Mill, taps_begun: Set<Text> = Set() }
+
+fn Bench.run(edit self, commands: [Command]) {
+  for next in commands {
+    _ = @machine.run(next)
+    if next is :unrepeatable(name) { expect @taps_begun.add(name) }
+  }
+}
+
+fn Bench.stop_halfway(edit self, to: Point) {
+  from = @machine.state.tip
+  middle = Target { x: (from.x + to.x) / 2, y: (from.y + to.y) / 2, z: (from.z + to.z) / 2 }
+  @run([:offset(Point { x: 0, y: 0, z: 0 }), :length(0), :cut(middle)])
+}
+
+// Runs a job up to a crash, and returns the restart as it would be read from its file.
+fn Bench.interrupt(edit self, current: Job, crash: Crash) -> Job {
+  commands = current.program.commands
+  confirmed = Int(crash.confirmed) % commands.size
+  sent = Progress { sent: confirmed, confirmed }.send_limit(current.program, 6, false)
+  ran = confirmed + Int(crash.ahead) % (sent - confirmed + 1)
+  @machine.reset()
+  @run(commands[..confirmed])
+  certain = copy @machine.piece
+  @run(commands[confirmed..ran])
+
+  // The machinist finishes an operation that the mill has begun, and has it redone otherwise.
+  var verdict: Verdict? = none
+  progress = Progress { sent, confirmed }
+  if entry.operation_in_doubt(current.program, progress) is some(operation) {
+    verdict = if ran > operation.start { :done(operation.name) } else { :redo(operation.name) }
+    if operation.start < ran < operation.end { @run(commands[ran..operation.end]) }
+  } else if crash.is_mid_move and ran < sent and commands[ran] is :cut(_) {
+    @stop_halfway(current.program.states[ran + 1].tip)
+  }
+
+  run = Run { number: 1, id: "a1", job: current, progress }
+  planned = plan(run, verdict)
+  saved = job.parse(planned.job_text(run))
+  expect saved.metal == planned.metal
+  expect saved.program.states[planned.approach.size()..] == current.program.states[planned.entry..]
+  expect holds_at_least(saved.metal, certain)
+  for index in 0..planned.approach.size() {
+    if saved.program.commands[index] is :rapid(_) {
+      expect saved.program.sweep(index) is some(move) and not meets_metal(move, saved.metal)
+    }
+  }
+
+  saved
+}
+
+fn holds_at_least(metal: Grid, other: Grid) -> Bool {
+  every row, heights in metal.heights {
+    every column, height in heights { height >= other.heights[row][column] }
+  }
+}
+
+// Walks along a move, and looks for a cell that the cutter is in.
+fn meets_metal(move: Sweep, metal: Grid) -> Bool {
+  for sample in 0..=10 {
+    x = move.from.x + (move.to.x - move.from.x) * sample / 10
+    y = move.from.y + (move.to.y - move.from.y) * sample / 10
+    z = move.from.z + (move.to.z - move.from.z) * sample / 10
+    for row, heights in metal.heights {
+      for column, height in heights {
+        across = x - x.clamp(column * 1000, column * 1000 + 1000)
+        along = y - y.clamp(row * 1000, row * 1000 + 1000)
+        is_over = 4 * (across * across + along * along) <= move.diameter * move.diameter
+        if is_over and z <= height { return true }
+      }
+    }
+  }
+
+  false
+}
+
+test "however a job is interrupted, the piece comes out the same" (
+  actions: Actions,
+  crashes: Crashes,
+) {
+  (original, undisturbed) = sound_job(actions)
+  var bench = Bench { machine: Mill.new(original.metal) }, current = original
+  for crash in crashes { current = bench.interrupt(current, crash) }
+
+  bench.machine.reset()
+  bench.run(current.program.commands)
+  expect bench.machine.piece == undisturbed.piece and bench.machine.state == undisturbed.state
+  expect bench.taps_begun.size == actions.count(action => action is :tap(_, _, _))
+}

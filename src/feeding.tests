@@ -100,3 +100,14 @@ test "the feeder waits for a long cut, but not for a silent mill" with scenarios
     expect feeding.wait_for_exit(31s) == 3
   })
 }
+
+test "status can look at a run while it's being fed" with scenarios {
+  with_shop(1, _ => {
+    feeding = start_feeding("job")
+    wait(2s)
+    expect desk()
+      .run_command("status --journal part").stdout
+      .starts_with("run 1: 1 of 27 commands confirmed\nsent but not confirmed: lines 3 to 6\n")
+    expect feeding.wait_for_exit(1m) == 0
+  })
+}

@@ -61,6 +61,17 @@ fn Job.add_line(edit self, line: [Str], number: Int) {
   }
 }
 
+// Says where the commands from `start` up to `end` are in the job's file.
+pub fn Job.describe_lines(self, start: Size, end: Size) -> Text {
+  require start < end <= @lines.size
+
+  if end - start == 1 {
+    "line {@lines[start]}"
+  } else {
+    "lines {@lines[start]} to {@lines[end - 1]}"
+  }
+}
+
 // Returns the metal that may remain once the first `confirmed` commands have run.
 pub fn Job.metal_after(self, confirmed: Size) -> Grid {
   require confirmed <= @program.commands.size

@@ -14,17 +14,23 @@ import ./mill { Mill }
 import ./mill_server { Speed }
 import ./protocol { BufferSize }
 import ./restart
+import ./status
 
 // Feeds a job to a mill, and plans a safe restart if it's interrupted.
 type Rejoin =
   | check(job: cli.File)              // look for mistakes in a job
   | feed(job: cli.File, FeedOptions)  // send a job to the mill
+  | status(StatusOptions)             // show how far the journal's latest run has got
   | plan(PlanOptions)                 // save a job that continues the journal's latest run
   | mill(job: cli.File, MillOptions)  // simulate a mill that's loaded with a job's stock
 
 data FeedOptions {
   mill: settings.Peer,  // where the mill listens
   journal: cli.File,    // the folder for this workpiece's journal
+}
+
+data StatusOptions {
+  journal: cli.File,  // the folder of this workpiece's journal
 }
 
 data PlanOptions {
@@ -43,6 +49,7 @@ data MillOptions {
 
 Rejoin is cli.Cli
 FeedOptions is cli.Cli { mill as "--mill HOST:PORT", journal as "--journal FOLDER" }
+StatusOptions is cli.Cli { journal as "--journal FOLDER" }
 
 PlanOptions is cli.Cli {
   journal as "--journal FOLDER", done as "--done NAME", redo as "--redo NAME"
@@ -91,6 +98,10 @@ fn feed(path: Path, mill: settings.Peer, folder: Path) -> Exit {
   }
 }
 
+fn show_status(folder: Path) {
+  Console.print(status.report(journal.latest_run(folder) else fail journal.Problem.empty))
+}
+
 fn PlanOptions.verdict(self) -> Verdict? {
   @done.map(name => Verdict.done(name)) else @redo.map(name => Verdict.redo(name))
 }
@@ -120,7 +131,7 @@ fn plan(folder: Path, out: Path, verdict: Verdict?) -> Exit {
 
 fn question_for_machinist(last: journal.Run, operation: Operation) -> Text {
   name = operation.name
-  lines = "lines {last.job.lines[operation.start]} to {last.job.lines[operation.end - 1]}"
+  lines = last.job.describe_lines(operation.start, operation.end)
   """
     Nobody knows how far `{name}` got ({lines}), and it's unrepeatable.
     Once the mill has stopped, free the tool and look at the workpiece. Then plan again with:
@@ -143,6 +154,7 @@ fn run(request: Rejoin) -> Exit {
   match request {
     :check(file) => check(file.path())
     :feed(file, options) => return feed(file.path(), options.mill, options.journal.path())
+    :status(options) => show_status(options.journal.path())
     :plan(options) => return plan(options.journal.path(), options.out.path(), options.verdict())
     :mill(file, options) => simulate_mill(file.path(), options)
   }

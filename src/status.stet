@@ -1,0 +1,70 @@
+// Describes a run for the machinist.
+import ./entry
+import ./grid { Grid, Height }
+import ./journal { Run }
+import ./state { State }
+import ./units { millimeters }
+
+// The most characters across a map.
+const map_size = 72
+
+pub fn report(run: Run) -> Text {
+  confirmed = run.progress.confirmed
+  total = run.job.program.size().with_noun("command", "commands")
+  var lines: List<Text> = ["run {run.number}: {confirmed} of {total} confirmed"]
+  if confirmed < run.progress.sent {
+    lines.push("sent but not confirmed: {run.job.describe_lines(confirmed, run.progress.sent)}")
+  }
+
+  if entry.operation_in_doubt(run.job.program, run.progress) is some(operation) {
+    lines.push("unrepeatable and in doubt: {operation.name}")
+  }
+
+  // Until the first command has sent the tool home, nothing is known about the mill.
+  if confirmed > 0 {
+    lines.push("\n{settings(run.job.program.states[confirmed])}")
+  }
+
+  lines.push("\n{map(run.job.metal_after(confirmed))}")
+  lines.join("\n")
+}
+
+fn settings(at: State) -> Text {
+  tool = at.tool.map(tool => "{tool.number}, {millimeters(tool.diameter)} mm across") else "none"
+  feed = at.feed.map(rate => "{rate} mm/min") else "none"
+  """
+    After the last confirmed command:
+      tool     {tool}
+      tip      {at.tip.axes()}
+      offset   {at.offset.axes()}
+      length   {millimeters(at.length)}
+      spindle  {at.spindle} rpm
+      feed     {feed}
+      coolant  {if at.has_coolant { "on" } else { "off" }}
+    """
+}
+
+// Draws the stock from above. Each character shows the highest of its cells, and stands for twice
+// as many rows as columns, because that's its own shape.
+fn map(metal: Grid) -> Text {
+  block = metal.stock
+  scale = max(block.columns().ceil_div(map_size), block.rows().ceil_div(map_size))
+  var text =
+    "Metal that may remain (# uncut, 0 to 9 tenths of {millimeters(block.top)} mm, . none):"
+  for band in metal.heights.chunks(2 * scale).list().reversed() {
+    var highest: List<Height> = List.filled(block.columns().ceil_div(scale), 0)
+    for row in band {
+      for column, height in row {
+        highest[column / scale] = max(highest[column / scale], height)
+      }
+    }
+
+    text.add("\n  {highest.map(height => symbol(height, block.top)).join("")}")
+  }
+
+  text
+}
+
+fn symbol(height: Height, top: Height) -> Text {
+  if height == top { "#" } else if height == 0 { "." } else { "{height * 10 / top}" }
+}

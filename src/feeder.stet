@@ -1,16 +1,22 @@
 // Keeps the mill's buffer full, and the journal ahead of the mill.
+import tasks
 import ./journal { Recorder }
 import ./link { Link, Trouble }
 import ./program { Program }
 import ./progress { Progress }
 import ./protocol { Reply }
 
-pub type Ending = finished | alarm(Text) | interrupted(Trouble)
+pub type Ending = finished | stopped | alarm(Text) | interrupted(Trouble)
 
 pub data Outcome { ending: Ending, progress: Progress }
 
 // Fails only if the journal can't be written, and then sends nothing more.
-pub fn feed(job: Program, edit mill: Link, edit recorder: Recorder) -> Outcome {
+pub fn feed(
+  job: Program,
+  edit mill: Link,
+  edit recorder: Recorder,
+  is_stopping: fn() -> Bool,
+) -> Outcome {
   claim before Link.send(_, _, _, end) {
     last Recorder.record(_, recorded) returned _ and recorded.sent == end
   }
@@ -19,19 +25,26 @@ pub fn feed(job: Program, edit mill: Link, edit recorder: Recorder) -> Outcome {
   loop {
     invariant progress.is_possible_for(job)
 
-    next = Progress { ..progress, sent: progress.send_limit(job, mill.buffer_size, false) }
+    next = Progress { ..progress, sent: progress.send_limit(job, mill.buffer_size, is_stopping()) }
     recorder.record(next)
 
     // A damaged last record looks like a torn one, and is ignored. With two, that can't hide the
     // start of an operation.
     if progress.starts_operation(next, job) { recorder.record(next) }
 
-    if next.confirmed == next.sent { return Outcome { ending: :finished, progress: next } }
+    if next.confirmed == next.sent {
+      return Outcome {
+        ending: if next.sent == job.size() { :finished } else { :stopped },
+        progress: next,
+      }
+    }
+
     replies = {
       if next.sent > progress.sent { mill.send(job, progress.sent, next.sent) }
       mill.receive()
     } catch trouble {
-      return Outcome { ending: :interrupted(trouble), progress: next }
+      ending: Ending = if tasks.is_canceled() { :stopped } else { :interrupted(trouble) }
+      return Outcome { ending, progress: next }
     }
 
     progress = next

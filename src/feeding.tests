@@ -1,7 +1,7 @@
 import server/scenarios { CommandResult, HostProcess, becomes_true, partition, wait }
 import ./journal_format
 import ./progress { Progress }
-import ./shop { desk, failure, feed, sample_job, start_feeding, with_shop }
+import ./shop { desk, failure, feed, sample_job, start_feeding, wait_for_command, with_shop }
 
 fn recorded_progress() -> Progress? {
   journal_format.parse(try desk().read_file_bytes("part/1.journal")).progress
@@ -109,5 +109,42 @@ test "status can look at a run while it's being fed" with scenarios {
       .run_command("status --journal part").stdout
       .starts_with("run 1: 1 of 27 commands confirmed\nsent but not confirmed: lines 3 to 6\n")
     expect feeding.wait_for_exit(1m) == 0
+  })
+}
+
+test "a signal stops the feeder with nothing left unconfirmed" with scenarios {
+  with_shop(1, mill => {
+    feeding = start_feeding("job")
+    wait(2s)
+    feeding.signal(each(:int, :term, :hup))
+    expect feeding.wait_for_exit(1m) == 3
+    expect feeding.stderr().ends_with("rejoin: stopped (5 of 27 commands confirmed)\n")
+    expect recorded_progress() == Progress { sent: 5, confirmed: 5 } and commands_run(mill) == 5
+  })
+}
+
+test "a signal lets an unrepeatable operation finish" with scenarios {
+  with_shop(1, mill => {
+    desk().write_file("pecks", sample_job.replace("cut z -4.5", "cut z -2\ncut z -3\ncut z -4.5"))
+    feeding = start_feeding("pecks")
+    wait_for_command(mill, "unrepeatable tap")
+    expect recorded_progress() == Progress { sent: 21, confirmed: 17 }
+    feeding.signal(:term)
+    expect feeding.wait_for_exit(1m) == 3
+    expect recorded_progress() == Progress { sent: 23, confirmed: 23 }
+  })
+}
+
+test "a second Ctrl-C quits at once" with scenarios {
+  with_shop(1, _ => {
+    feeding = start_feeding("job")
+    for _ in 0..2 {
+      wait(1s)
+      feeding.signal(:int)
+    }
+
+    expect feeding.wait_for_exit(100ms) == 3
+    expect feeding.stderr().ends_with("rejoin: stopped (1 of 27 commands confirmed)\n")
+    expect recorded_progress() == Progress { sent: 5, confirmed: 1 }
   })
 }

@@ -15,6 +15,10 @@ import ./mill_server { Speed }
 import ./protocol { BufferSize }
 import ./restart
 import ./status
+import ./stop_button
+
+// Commands only reach the mill through the loop that journals them first.
+claim never uses link.Link.send except [feeder.feed]
 
 // Feeds a job to a mill, and plans a safe restart if it's interrupted.
 type Rejoin =
@@ -79,7 +83,9 @@ fn feed(path: Path, mill: settings.Peer, folder: Path) -> Exit {
   // If the mill won't take the job, the journal stays as it was.
   var connection = link.connect(mill, fed.program.stock)
   var recorder = locked.begin_run(number, text)
-  outcome = feeder.feed(fed.program, edit connection, edit recorder) catch e {
+  outcome = stop_button.watch(is_stopping => {
+    feeder.feed(fed.program, edit connection, edit recorder, is_stopping)
+  }) catch e {
     return report(:interrupted, "stopped, since the journal can't be written: {e.unquoted()}")
   }
 
@@ -90,6 +96,7 @@ fn feed(path: Path, mill: settings.Peer, folder: Path) -> Exit {
       Console.print("finished: {tally}")
       :done
     }
+    :stopped => report(:interrupted, "stopped ({tally})")
     :alarm(reason) => {
       place = if fed.lines.get(confirmed) is some(line) { " at line {line}" } else { "" }
       report(:interrupted, "alarm{place}: {reason} ({tally})")

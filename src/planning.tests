@@ -1,5 +1,5 @@
 import server/scenarios { CommandResult, HostProcess, read_file, wait }
-import ./shop { desk, failure, feed, plan, start_feeding, with_shop }
+import ./shop { desk, failure, feed, plan, start_feeding, wait_for_command, with_shop }
 
 // What the sample job makes when nothing goes wrong.
 const good_piece = """
@@ -18,14 +18,8 @@ const good_piece = """
 
 // Cuts the computer's power just after the mill has run a command, and lets the mill run dry.
 fn interrupt(job_file: Str, mill: HostProcess, after: Str) {
-  seen = mill.stdout().size
-  feeding = start_feeding(job_file)
-  while not mill.stdout()[seen..].contains("{after}\n") {
-    expect feeding.exit_code() is none
-    wait(50ms)
-  }
-
-  wait(100ms)
+  _ = start_feeding(job_file)
+  wait_for_command(mill, after)
   desk().power_loss()
   wait(1m)
 }

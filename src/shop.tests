@@ -62,3 +62,16 @@ pub fn failure(exit_code: Int, message: Str) -> CommandResult {
 pub fn plan(arguments: Str) -> CommandResult {
   desk().run_command("plan --journal part {arguments}")
 }
+
+// Returns just after the mill has next run this command.
+pub fn wait_for_command(mill: HostProcess, command: Str) {
+  seen = mill.stdout().size
+  var waited = 0s
+  while not mill.stdout()[seen..].contains("{command}\n") {
+    expect waited < 1m
+    wait(50ms)
+    waited += 50ms
+  }
+
+  wait(100ms)
+}

@@ -1,6 +1,32 @@
 #!/bin/sh
-# Tests the built program, $PROGRAM. It runs in an empty folder.
+# Mills the example with real processes, signals and files. It's stopped once and killed twice, and
+# has to come out just as it does when nothing goes wrong.
 set -eu
+. "$(dirname "$0")/shop.sh"
+cp "$(dirname "$0")/../examples/reel-plate.job" 1.job
 
-printf 'stock 9 9 9 cell 1 clearance 5\nhome\n' > short.job
-test "$("$PROGRAM" check short.job)" = "1 command"
+start_mill 1.job --speed 1000
+finish 1.job undisturbed
+mv piece expected
+stop_mill
+
+start_mill 1.job --speed 8
+interrupt 1.job plate TERM 'cut z -4' 3
+expect_exit 0 "$PROGRAM" status --journal plate
+if grep 'not confirmed' out; then exit 1; fi
+expect_exit 0 "$PROGRAM" plan --journal plate --out 2.job
+
+interrupt 2.job plate KILL 'cut x 19' 137
+expect_exit 0 "$PROGRAM" status --journal plate
+grep -q 'sent but not confirmed' out
+expect_exit 0 "$PROGRAM" plan --journal plate --out 3.job
+
+# The whole operation is in the mill's buffer, so the mill finishes it alone.
+interrupt 3.job plate KILL 'unrepeatable tap-right' 137
+expect_exit 4 "$PROGRAM" plan --journal plate --out 4.job
+expect_exit 0 "$PROGRAM" plan --journal plate --out 4.job --done tap-right
+expect_exit 1 "$PROGRAM" feed 3.job --mill "$address" --journal plate
+finish 4.job plate
+
+cmp expected piece
+test "$(grep -c '^unrepeatable' mill.out)" = 2

@@ -1,0 +1,45 @@
+#!/bin/sh
+# Restarts a job of 200,000 short moves, and then one on the largest grid that's allowed.
+set -eu
+. "$(dirname "$0")/shop.sh"
+
+# Prints a job that carves waves into a square: waves SIDE CELL PASSES MOVES_IN_A_PASS
+waves() {
+  awk -v side="$1" -v cell="$2" -v passes="$3" -v moves="$4" 'BEGIN {
+    printf "stock %s %s 20 cell %s clearance 10\n", side, side, cell
+    print "home\ntool 1 diameter 6\nspindle 9000\nfeed 120"
+    for (pass = 0; pass < passes; pass++) {
+      if (pass == int(passes * 0.75)) print "coolant on\nfeed 1"
+      for (move = 0; move < moves; move++) {
+        x = side * (pass % 2 ? moves - move : move) / moves
+        y = side * pass / passes
+        printf "cut x %.3f y %.3f z %.3f\n", x, y, 14 + 3 * sin(x / 9) * cos(y / 7)
+      }
+    }
+  }'
+}
+
+restart_waves() {
+  mkdir "$1"
+  cd "$1"
+  shift
+  waves "$@" > 1.job
+
+  start_mill 1.job --speed 2000000 --buffer 500
+  finish 1.job undisturbed
+  mv piece expected
+  stop_mill
+
+  # The slow feed in the last quarter keeps the job from finishing before the feeder is killed.
+  start_mill 1.job --speed 100000 --buffer 500
+  interrupt 1.job part KILL 'coolant on' 137
+  expect_exit 0 "$PROGRAM" status --journal part
+  expect_exit 0 "$PROGRAM" plan --journal part --out 2.job
+  finish 2.job part
+  cmp expected piece
+  stop_mill
+  cd ..
+}
+
+restart_waves long 200 0.5 100 2000
+restart_waves wide 1000 0.2 20 500

@@ -15,6 +15,7 @@ pub data Tool { number: ToolNumber, diameter: Extent }
 
 // Where a move ends. An axis that's left out stays where it is.
 pub data Target { x: WorkCoordinate? = none, y: WorkCoordinate? = none, z: WorkCoordinate? = none }
+  where x is not none or y is not none or z is not none
 
 pub type Command =
   | home
@@ -50,17 +51,19 @@ pub fn parse(line: [Str]) -> Command {
 }
 
 fn parse_target(axes: [Str]) -> Target {
-  var target = Target {}
+  if axes.is_empty() { fail mistake("a move needs at least one of x, y and z") }
+
+  var x: WorkCoordinate? = none, y: WorkCoordinate? = none, z: WorkCoordinate? = none
   for pair in axes.chunks(2) {
     match pair {
-      ["x", x] if target.x is none => target.x = parse_work_coordinate(x)
-      ["y", y] if target.y is none => target.y = parse_work_coordinate(y)
-      ["z", z] if target.z is none => target.z = parse_work_coordinate(z)
+      ["x", word] if x is none => x = parse_work_coordinate(word)
+      ["y", word] if y is none => y = parse_work_coordinate(word)
+      ["z", word] if z is none => z = parse_work_coordinate(word)
       else => fail mistake("a move takes x, y and z, each at most once and with a number")
     }
   }
 
-  target
+  Target { x, y, z }
 }
 
 fn parse_work_coordinate(word: Str) -> WorkCoordinate { words.length(word, -6_000_000, 6_000_000) }

@@ -15,6 +15,7 @@ test complaint {
   "coolant mist"     => "`coolant mist` isn't a command"
   "feed 0"           => "`0` should be a whole number from 1 to 100000"
   "cut x 1 x 2"      => "a move takes x, y and z, each at most once and with a number"
+  "cut"              => "a move needs at least one of x, y and z"
   "rapid x"          => "a move takes x, y and z, each at most once and with a number"
   "length 0.0001"    => "`0.0001` should be millimeters from -2000 to 2000, with at most three decimals"
   "unrepeatable a;b" => "a name has up to 64 letters, digits, _ and -, and doesn't start with -"

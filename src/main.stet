@@ -147,14 +147,24 @@ fn question_for_machinist(last: journal.Run, operation: Operation) -> Text {
     """
 }
 
-fn simulate_mill(path: Path, options: MillOptions) {
-  machine = Mill.new(job.parse(io.read_text(path)).metal)
+fn simulate_mill(path: Path, options: MillOptions) -> Exit {
+  loaded = job.parse(io.read_text(path))
+
+  // A saved piece has no commands, and the mill may carry on in the same file.
+  if loaded.program.size() > 0
+      and options.piece is some(piece)
+      and io.is_same_file(path, piece.path()) {
+    return report(:failed, "--piece would replace the job")
+  }
+
   listener = net.listen(options.listen.host, options.listen.port)
-  mill_server.serve(machine, listener, mill_server.Options {
+  mill_server.serve(Mill.new(loaded.metal), listener, mill_server.Options {
     buffer_size: options.buffer,
     speed: options.speed,
     piece_file: options.piece?.path(),
   })
+
+  :done
 }
 
 fn run(request: Rejoin) -> Exit {
@@ -163,7 +173,7 @@ fn run(request: Rejoin) -> Exit {
     :feed(file, options) => return feed(file.path(), options.mill, options.journal.path())
     :status(options) => show_status(options.journal.path())
     :plan(options) => return plan(options.journal.path(), options.out.path(), options.verdict())
-    :mill(file, options) => simulate_mill(file.path(), options)
+    :mill(file, options) => return simulate_mill(file.path(), options)
   }
 
   :done

@@ -1,4 +1,4 @@
-import server/scenarios { HostProcess, close, read_file, start_command, wait, write }
+import server/scenarios { HostProcess, close, read_file, run_command, start_command, wait, write }
 import ./main
 
 const stock_line = "stock 10 4 5 cell 1 clearance 5\n"
@@ -59,5 +59,12 @@ test "a job for another stock is refused" with scenarios {
   with_mill(_ => {
     expect say("feeder", "stock 10 4 6 cell 1 clearance 5\n")
       == "alarm the mill is loaded with `stock 10 4 5 cell 1 clearance 5`\n"
+  })
+}
+
+test "the piece can't be saved over a job" with scenarios {
+  scenarios.run(main.main, autostart: false, files: [("job", stock_line + setup)], () => {
+    expect run_command("mill job --listen 127.0.0.1:8090 --piece ./job").stderr
+      == "rejoin: --piece would replace the job\n"
   })
 }

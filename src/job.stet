@@ -61,6 +61,10 @@ fn Job.add_line(edit self, line: [Str], number: Int) {
   }
 }
 
+pub fn Job.tally(self, confirmed: Size) -> Text {
+  "{confirmed.with_commas()} of {@program.size().with_noun("command", "commands")} confirmed"
+}
+
 // Says where the commands from `start` up to `end` are in the job's file.
 pub fn Job.describe_lines(self, start: Size, end: Size) -> Text {
   require start < end <= @lines.size

@@ -90,7 +90,7 @@ fn feed(path: Path, mill: settings.Peer, folder: Path) -> Exit {
   }
 
   confirmed = outcome.progress.confirmed
-  tally = "{confirmed} of {fed.program.size().with_noun("command", "commands")} confirmed"
+  tally = fed.tally(confirmed)
   match outcome.ending {
     :finished => {
       Console.print("finished: {tally}")

@@ -10,8 +10,7 @@ const map_size = 72
 
 pub fn report(run: Run) -> Text {
   confirmed = run.progress.confirmed
-  total = run.job.program.size().with_noun("command", "commands")
-  var lines: List<Text> = ["run {run.number}: {confirmed} of {total} confirmed"]
+  var lines: List<Text> = ["run {run.number}: {run.job.tally(confirmed)}"]
   if confirmed < run.progress.sent {
     lines.push("sent but not confirmed: {run.job.describe_lines(confirmed, run.progress.sent)}")
   }

@@ -1,5 +1,7 @@
 import server/scenarios { CommandResult, HostProcess, read_file, wait }
-import ./shop { desk, failure, feed, plan, start_feeding, wait_for_command, with_shop }
+import ./journal_format
+import ./progress { Progress }
+import ./shop { desk, failure, feed, plan, sample_job, start_feeding, wait_for_command, with_shop }
 
 // What the sample job makes when nothing goes wrong.
 const good_piece = """
@@ -130,6 +132,18 @@ test "plan refuses a live, empty or damaged journal, and replaces no file" with 
     desk().write_file("part/1.journal", saved.replace("cut x 8", "cut x 9"))
     expect plan("--out rest")
       == failure(1, "1.journal can't be trusted: its copy of the job is damaged")
+  })
+}
+
+test "plan refuses a record that the feeder couldn't have written" with scenarios {
+  with_shop(1, _ => {
+    progress = each(Progress { sent: 28, confirmed: 27 }, Progress { sent: 16, confirmed: 14 })
+    desk().write_file(
+      "part/1.journal",
+      journal_format.beginning("a1", sample_job) + journal_format.record("a1", progress),
+    )
+    expect plan("--out rest")
+      == failure(1, "1.journal can't be trusted: its last record doesn't fit its job")
   })
 }
 

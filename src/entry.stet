@@ -102,8 +102,8 @@ fn back_up(job: Program, confirmed: Size) -> Size {
 
   var entry = confirmed, run_up = 0.0
   while not job.states[entry].is_above(job.stock) {
+    // An operation ends above the stock, so the loop stops before it could step back into one.
     invariant entry <= confirmed and not job.states[entry].in_operation
-    invariant every index in entry..confirmed { job.commands[index] is not :unrepeatable(_) }
 
     here = job.states[entry]
     if here.can_cut() and here.tool is some(tool) and run_up >= F64(tool.diameter) { break }

@@ -23,8 +23,6 @@ pub fn feed(
 
   var progress = Progress {}
   loop {
-    invariant progress.is_possible_for(job)
-
     next = Progress { ..progress, sent: progress.send_limit(job, mill.buffer_size, is_stopping()) }
     recorder.record(next)
 

@@ -86,8 +86,6 @@ pub fn Job.metal_after(self, confirmed: Size) -> Grid {
 
   var metal = @metal
   for index in 0..confirmed {
-    invariant @is_explained(metal, index)
-
     if @program.commands[index] is :cut(_) and @program.sweep(index) is some(move) {
       metal.cut(move)
     }

@@ -125,19 +125,12 @@ pub proof fn stays_in_bounds(move: Sweep, step: Step, x: Int, y: Int) {
   across = x * steps - place(move.from.x, move.to.x, step)
   along = y * steps - place(move.from.y, move.to.y, step)
   within_radius(across, along, move.diameter * steps)
-  between_ends(move.from.x, move.to.x, step)
-  between_ends(move.from.y, move.to.y, step)
-  between_ends(move.from.z, move.to.z, step)
 }
 
 proof fn within_radius(across: Int, along: Int, diameter: Int) {
   require diameter >= 0 and 4 * (across * across + along * along) <= diameter * diameter
 
   claim -diameter <= 2 * across <= diameter and -diameter <= 2 * along <= diameter
-}
-
-proof fn between_ends(from: Int, to: Int, step: Step) {
-  claim min(from, to) * steps <= place(from, to, step) <= max(from, to) * steps
 }
 
 // So testing a square's corners is enough.

@@ -19,3 +19,26 @@ The spec is a short brief. These were decided without an answer from the owner.
 4. The mill never gets a command that the journal on the disk doesn't know of.
 5. The job continues with the tool, offsets, settings and position that it had at the entry point.
 6. A restart leaves out no unconfirmed work, so the part comes out as if nothing had happened.
+
+## Other rules
+- A cell that a cut only partly covers keeps its height. So beside a wall, or in a slot, the
+  approach feeds down from above the wall. It stops its rapid move 1 mm above the highest cell in
+  the square around the tool.
+- The start of an unrepeatable operation is only sent once all before it is confirmed, so the mill
+  pauses briefly there.
+- A journal takes a job without `continues` only as its first run, and after that only a restart of
+  its latest run. A job that the mill refuses at the start leaves no run.
+- A torn or damaged last record is ignored. If more of the journal's end is unreadable, or its copy
+  of the job is damaged, the journal is refused.
+- `plan` never replaces a file, fails for a run that finished, and refuses a verdict that nobody
+  asked for. It doesn't copy the old job's comments. Line numbers are those of the job that was fed.
+- `status` takes no lock, so it can watch a live run. Each character of its map shows the highest
+  cell under it, so a small hole may not show.
+- The mill serves one feeder at a time, and asks for no password. It's busy until it has run what
+  the last feeder left in its buffer. It forgets its settings between feeders, and keeps its
+  workpiece and the tool's position for as long as it runs.
+- The mill raises an alarm in place of a rapid move that would hit metal, and drops its buffer.
+- The feeder and the mill each give up after waiting 30 s for the other. A mill in a long move says
+  that it's working every 10 s.
+- The mill reaches 2,000 mm from the stock's corner along each axis, and the stock and tools are at
+  most 1,000 mm. The table and clamps aren't modeled, apart from the stock's `clearance`.

@@ -29,6 +29,8 @@ pub fn lock(folder: Path) -> Journal {
 
 // This needs no lock, though without one the run may still be going on.
 pub fn latest_run(folder: Path) -> Run? {
+  claim if succeeds { is_latest(result, folder) }
+
   number = try io.list_names(folder).filter_map(run_number).max()
   file = io.open(run_file(folder, number))
   bytes = file.read_exact(0, file.size()) else fail file.error(:changed)
@@ -44,9 +46,23 @@ pub fn latest_run(folder: Path) -> Run? {
   Run { number, id: contents.run_id, job: fed, progress: contents.progress }
 }
 
+// The folder was listed, and had no file of a later run. With no run, it had no run's file at all.
+spec fn is_latest(run: Run?, folder: Path) -> Bool {
+  any io.list_names(listed) returned names {
+    listed == folder and every number: Size {
+      if names.has("{number}.journal") { run is some(latest) and number <= latest.number }
+    }
+  }
+}
+
 // With the lock held, the run is over. But its feeder may have been killed before a sync, so this
 // syncs the file, or a power cut could take back what the caller has acted on.
 pub fn Journal.ended_run(self) -> Run? {
+  claim if succeeds { is_latest(result, @folder) }
+  claim if succeeds and result is some(run) {
+    io.sync(run_file(@folder, run.number)) returned _ and io.sync(@folder) returned _
+  }
+
   run = try latest_run(@folder)
   io.sync(run_file(@folder, run.number))
   io.sync(@folder)
@@ -55,12 +71,19 @@ pub fn Journal.ended_run(self) -> Run? {
 
 fn run_file(folder: Path, number: Size) -> Path { "{folder}/{number}.journal" }
 
-fn run_number(name: Str) -> Size? { Size.of(try (try name.strip_suffix(".journal")).to_int()) }
+fn run_number(name: Str) -> Size? {
+  claim every number: Size {
+    if name == "{number}.journal" { result == number }
+  }
+
+  Size.of(try (try name.strip_suffix(".journal")).to_int())
+}
 
 // Returns the number of the run that would feed this job. Feeding the first job again, or an old
 // restart, could repeat an operation or crash into metal, so each job has to follow the last run.
 pub fn next_run_number(latest: Run?, next: Job) -> Size {
   claim succeeds == (next.continues == latest?.id)
+  claim if succeeds and latest is some(run) { result > run.number }
 
   if next.continues != latest?.id { fail Problem.out_of_turn }
   (latest?.number else 0) + 1

@@ -29,6 +29,13 @@ fn interrupt(job_file: Str, mill: HostProcess, after: Str) {
 // How many times the tap has gone into its hole.
 fn taps(mill: HostProcess) -> Int { mill.stdout().count("cut z -4.5\n") }
 
+fn out_of_turn() -> CommandResult {
+  failure(
+    1,
+    "only a restart of this journal's latest run can be fed. A new workpiece needs a new journal",
+  )
+}
+
 test "an uninterrupted job makes the good piece, and leaves nothing to restart" with scenarios {
   with_shop(1, _ => {
     expect feed("job").exit_code == 0
@@ -97,21 +104,62 @@ test "an interrupted tap waits for the machinist" with scenarios {
 
 test "a restart can be restarted, and only the newest one can be fed" with scenarios {
   with_shop(1, mill => {
-    out_of_turn = failure(
-      1,
-      "only a restart of this journal's latest run can be fed. A new workpiece needs a new journal",
-    )
     interrupt("job", mill, "cut x 8")
-    expect feed("job") == out_of_turn
+    expect feed("job") == out_of_turn()
     expect plan("--out second").exit_code == 0
-    expect desk().run_command("feed second --mill server:7070 --journal other") == out_of_turn
+    expect desk().run_command("feed second --mill server:7070 --journal other") == out_of_turn()
 
     interrupt("second", mill, "rapid x 17 y 3")
-    expect feed("second") == out_of_turn
+    expect feed("second") == out_of_turn()
     expect plan("--out third").exit_code == 0
     expect feed("third").exit_code == 0
     wait(1s)
     expect read_file("piece") == good_piece and taps(mill) == 1
+  })
+}
+
+// By name, 9.journal comes after 10.journal.
+test "a piece that's restarted a dozen times is tapped once" with scenarios {
+  with_shop(1, mill => {
+    var latest = "job"
+    for run in 1..=12 {
+      // Run 10 taps the hole, so a restart of any earlier run would tap it again.
+      interrupt(latest, mill, if run == 10 { "end" } else { "home" })
+      expect desk().run_command("status --journal part").stdout.starts_with("run {run}: ")
+      expect feed(latest) == out_of_turn()
+
+      latest = "after-{run}"
+      expect plan("--out {latest}").stdout.starts_with("saved a job that continues run {run} ")
+    }
+
+    expect feed("after-9") == out_of_turn()
+    expect feed(latest).exit_code == 0
+    wait(1s)
+    expect read_file("piece") == good_piece and taps(mill) == 1
+  })
+}
+
+test "the latest run has the highest number, and other files are ignored" with scenarios {
+  with_shop(1, _ => {
+    for other in ["9999.journal.bak", "9999", "notes.journal"] {
+      desk().write_file("part/{other}", "")
+    }
+
+    for run in [1, 9, 10, 99, 100, 256, 1000] {
+      desk().write_file("part/{run}.journal", journal_format.beginning("id{run}", sample_job))
+      expect plan("--out after-{run}").exit_code == 0
+      expect desk().read_file("after-{run}") is some(rest) and rest.contains("continues id{run}\n")
+    }
+  })
+}
+
+test "a damaged latest run is never passed over for the one before it" with scenarios {
+  with_shop(1, mill => {
+    interrupt("job", mill, "cut x 8")
+    expect plan("--out second").exit_code == 0
+    desk().write_file("part/2.journal", "")
+    refusal = failure(1, "2.journal can't be trusted: its header isn't a journal's")
+    expect plan("--out third") == refusal and feed("second") == refusal
   })
 }
 

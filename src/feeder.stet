@@ -21,8 +21,20 @@ pub fn feed(
     last Recorder.record(_, recorded) returned _ and recorded.sent == end
   }
 
+  // The journal only calls a command confirmed once the mill has said that it's done.
+  claim before Recorder.record(_, recorded) { mill_confirmed(recorded.confirmed) }
+
+  // The run is only reported as finished if the journal says so.
+  claim if succeeds {
+    last Recorder.record(_, recorded) returned _ and recorded == result.progress
+  }
+
+  claim if succeeds and result.ending is :finished { result.progress.confirmed == job.size() }
+
   var progress = Progress {}
   loop {
+    invariant mill_confirmed(progress.confirmed)
+
     next = Progress { ..progress, sent: progress.send_limit(job, mill.buffer_size, is_stopping()) }
     recorder.record(next)
 
@@ -49,6 +61,15 @@ pub fn feed(
     if apply_replies(edit progress, replies) is some(ending) {
       recorder.record(progress)
       return Outcome { ending, progress }
+    }
+  }
+}
+
+// The mill has replied `done` for each of the job's first `count` commands.
+spec fn mill_confirmed(count: Int) -> Bool {
+  every number in 1..=count {
+    any Link.receive(_) returned replies {
+      any reply in replies { reply is :done(finished) and finished == number }
     }
   }
 }

@@ -45,6 +45,13 @@ pub fn Link.send(self, job: Program, start: Size, end: Size) {
 
 // Waits for a reply, and returns all that have arrived.
 pub fn Link.receive(edit self) -> List<Reply> {
+  // No reply is made up. Splitting what arrives into lines is only tested.
+  claim if succeeds {
+    every reply in result {
+      any protocol.parse_reply(_) returned parsed { parsed == reply }
+    }
+  }
+
   has_line = tasks.limit_waits(
     protocol.patience,
     () => @connection.next_line(edit @lines),

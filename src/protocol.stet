@@ -29,6 +29,10 @@ pub fn Reply.line(self) -> Text {
 }
 
 pub fn parse_reply(line: [u8]) -> Reply? {
+  claim if result is some(:done(count)) {
+    line.starts_with("done ") and parsed_int(line[5..]) == count
+  }
+
   match (try line.utf8()).cut(' ') {
     ("ready", some(size)) => :ready(try BufferSize.of(try size.to_int()))
     ("working", none) => :working

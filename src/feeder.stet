@@ -21,6 +21,23 @@ pub fn feed(
     last Recorder.record(_, recorded) returned _ and recorded.sent == end
   }
 
+  // Each batch starts where the last one ended, so no command is sent twice or skipped.
+  claim before Link.send(_, program, start, end) {
+    program == job and start < end and has_sent(start)
+  }
+
+  // The start of an unrepeatable operation is in two records, in case the last is damaged.
+  claim before Link.send(_, _, start, end) {
+    if any index in start..end { job.commands.get(index) is some(:unrepeatable(_)) } {
+      Recorder.record(_, Progress { sent: end, confirmed: start }).calls.size >= 2
+    }
+  }
+
+  // The journal never takes back what was sent.
+  claim before Recorder.record(_, recorded) {
+    every Link.send(_, _, _, end) returned _ { end <= recorded.sent }
+  }
+
   // The journal only calls a command confirmed once the mill has said that it's done.
   claim before Recorder.record(_, recorded) { mill_confirmed(recorded.confirmed) }
 
@@ -29,11 +46,15 @@ pub fn feed(
     last Recorder.record(_, recorded) returned _ and recorded == result.progress
   }
 
-  claim if succeeds and result.ending is :finished { result.progress.confirmed == job.size() }
+  claim if succeeds and result.ending is :finished {
+    result.progress.confirmed == job.size() and has_sent(job.size())
+  }
 
   var progress = Progress {}
   loop {
     invariant mill_confirmed(progress.confirmed)
+    invariant has_sent(progress.sent)
+    invariant every Link.send(_, _, _, end) returned _ { end <= progress.sent }
 
     next = Progress { ..progress, sent: progress.send_limit(job, mill.buffer_size, is_stopping()) }
     recorder.record(next)
@@ -63,6 +84,12 @@ pub fn feed(
       return Outcome { ending, progress }
     }
   }
+}
+
+// The latest batch was written in full and ended at `count`, or there's been none and that's 0.
+spec fn has_sent(count: Int) -> Bool {
+  (count == 0 and not Link.send called)
+    or (last Link.send(_, _, _, end) returned _ and end == count)
 }
 
 // The mill has replied `done` for each of the job's first `count` commands.

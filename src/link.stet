@@ -3,6 +3,7 @@ import net
 import settings
 import streams
 import tasks
+import ./command { Command }
 import ./program { Program }
 import ./protocol { BufferSize, Reply }
 import ./stock { Stock }
@@ -24,6 +25,9 @@ pub fn Trouble.message(self) -> Text {
 }
 
 pub fn connect(mill: settings.Peer, block: Stock) -> Link {
+  claim never uses Net.write except [net.Conn.add]
+  claim before net.Conn.add(_, bytes) { bytes == "{block.line()}\n" }
+
   connection = net.connect(mill.host, mill.port)
   var lines = streams.LineReader.new_fail_fast(protocol.max_line_bytes)
   connection.add("{block.line()}\n")
@@ -39,12 +43,30 @@ pub fn connect(mill: settings.Peer, block: Stock) -> Link {
 }
 
 pub fn Link.send(self, job: Program, start: Size, end: Size) {
-  text = job.commands[start..end].map(next => "{next.line()}\n").join("")
-  @connection.add(text) catch _ { fail Trouble.lost }
+  // Just these commands are written, once each and in order.
+  claim before net.Conn.add(_, bytes) {
+    start <= end <= job.commands.size and bytes == batch_text(job.commands[start..end])
+  }
+
+  claim never uses network except [net.Conn.add]
+  claim net.Conn.add.calls.size <= 1
+  claim if succeeds { net.Conn.add returned _ }
+
+  @connection.add(batch_text(job.commands[start..end])) catch _ { fail Trouble.lost }
+}
+
+fn batch_text(commands: [Command]) -> Text {
+  claim result == commands.flat_map(next => "{next.line()}\n".bytes)
+
+  var text = ""
+  for next in commands { text.add("{next.line()}\n") }
+  text
 }
 
 // Waits for a reply, and returns all that have arrived.
 pub fn Link.receive(edit self) -> List<Reply> {
+  claim never uses Net.write
+
   // No reply is made up. Splitting what arrives into lines is only tested.
   claim if succeeds {
     every reply in result {

@@ -19,6 +19,10 @@ import ./stop_button
 
 // Commands only reach the mill through the loop that journals them first.
 claim never uses link.Link.send except [feeder.feed]
+claim never uses network except [link.connect, link.Link.send, link.Link.receive, simulate_mill]
+
+// Only that loop adds records to a journal.
+claim never uses journal.Recorder.record except [feeder.feed]
 
 // Feeds a job to a mill, and plans a safe restart if it's interrupted.
 type Rejoin =

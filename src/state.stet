@@ -32,6 +32,53 @@ pub fn State.is_above(self, block: Stock) -> Bool { @tip.z > block.top }
 pub fn State.can_cut(self) -> Bool { @spindle != 0 and @feed is not none }
 
 pub fn State.after(self, next: Command, block: Stock) -> State {
+  // The planner and the mill both run this, so neither would notice a slip in it. These claims say
+  // what README.md does, for one part of the state at a time.
+  claim succeeds == @allows(next, block)
+  claim if succeeds {
+    result.tool == if next is :tool(tool) { some(tool) } else { @tool }
+  }
+
+  claim if succeeds {
+    result.offset == if next is :offset(offset) { offset } else { @offset }
+  }
+
+  claim if succeeds {
+    result.feed == if next is :feed(rate) { some(rate) } else { @feed }
+  }
+
+  claim if succeeds {
+    result.has_coolant == if next is :coolant(is_on) { is_on } else { @has_coolant }
+  }
+
+  claim if succeeds {
+    result.length == match next {
+      :length(length) => length
+      :tool(_) => 0
+      else => @length
+    }
+  }
+
+  claim if succeeds {
+    result.spindle == match next {
+      :spindle(rpm) => rpm
+      :tool(_) => 0
+      else => @spindle
+    }
+  }
+
+  claim if succeeds {
+    result.in_operation == (next is :unrepeatable(_) or (@in_operation and next is not :end))
+  }
+
+  claim if succeeds {
+    (result.tip.x, result.tip.y, result.tip.z) == match next {
+      :home => (0, 0, block.top + block.clearance)
+      :rapid(target) | :cut(target) => @aim(target)
+      else => (@tip.x, @tip.y, @tip.z)
+    }
+  }
+
   if @refusal(next, block) is some(reason) { fail reason }
 
   match next {
@@ -45,6 +92,31 @@ pub fn State.after(self, next: Command, block: Stock) -> State {
     :rapid(target) | :cut(target) => State { ..self, tip: @destination(target) }
     :unrepeatable(_) => State { ..self, in_operation: true }
     :end => State { ..self, in_operation: false }
+  }
+}
+
+// Where a move would end, whether or not the mill can reach that far.
+spec fn State.aim(self, target: Target) -> (Int, Int, Int) {
+  (
+    if target.x is some(x) { x + @offset.x } else { @tip.x },
+    if target.y is some(y) { y + @offset.y } else { @tip.y },
+    if target.z is some(z) { z + @offset.z + @length } else { @tip.z },
+  )
+}
+
+spec fn State.can_move_to(self, target: Target) -> Bool {
+  (x, y, z) = @aim(target)
+  @tool is not none and max(x.abs(), max(y.abs(), z.abs())) <= 2_000_000
+}
+
+spec fn State.allows(self, next: Command, block: Stock) -> Bool {
+  match next {
+    :tool(_) => @tip.z > block.top
+    :rapid(target) => @can_move_to(target)
+    :cut(target) => @can_move_to(target) and @spindle != 0 and @feed is not none
+    :unrepeatable(_) => @tip.z > block.top and not @in_operation
+    :end => @tip.z > block.top and @in_operation
+    :home | :offset(_) | :length(_) | :spindle(_) | :feed(_) | :coolant(_) => true
   }
 }
 

@@ -1,12 +1,17 @@
-// Generated jobs are interrupted at generated moments, and are judged by the simulated mill.
+// Generated jobs are interrupted at generated moments, and are judged by the simulated mill and by
+// the reference.
 import ./command { Command, Target, Tool }
-import ./job { Job }
+import ./job
 import ./mill { Mill }
 import ./progress { Progress }
-import ./sweep { Sweep }
+import ./reference { Step }
 import ./units { Point }
 
-const stock_line = "stock 10 8 4 cell 1 clearance 3\n"
+// The odd one's last cells hang over its edges, and its safe height is inside an approach's margin.
+table Block | line: Str {
+  even      | "stock 10 8 4 cell 1 clearance 3"
+  odd       | "stock 9.3 7.1 4 cell 0.9 clearance 0.25"
+}
 
 // Lengths are in quarters of a millimeter, so that the middle of a move is a whole micron.
 type Across = Int where -4 <= it <= 44
@@ -19,8 +24,10 @@ type Action =
   | rapid(Across, Across, Up)
   | hop(Across, Across)
   | change_tool(Shift)
-  | shift(Shift, Shift, Shift)
+  | shift(Shift, Shift, Shift, Shift)
   | pause_spindle
+  | coast(Up)
+  | home
   | tap(Across, Across, Up)
 
 type Actions = List<Action> where it.size <= 25
@@ -41,7 +48,12 @@ fn Action.commands(self, name: Str) -> List<Command> {
       :tool(Tool { number: size + 5, diameter: (size + 5) * 750 }),
       :spindle(800),
     ]
-    :shift(x, z, length) => [:offset(Point { x: x * 250, y: 0, z: z * 250 }), :length(length * 250)]
+    :shift(x, y, z, length) => [
+      :offset(Point { x: x * 250, y: y * 250, z: z * 250 }),
+      :length(length * 250),
+    ]
+    :coast(z) => [:spindle(0), :rapid(Target { z: z * 250 }), :coolant(false), :spindle(-600)]
+    :home => [:home]
     :pause_spindle => [:spindle(0), :coolant(true), :spindle(700), :feed(50)]
     :tap(x, y, z) => [
       lift,
@@ -55,8 +67,8 @@ fn Action.commands(self, name: Str) -> List<Command> {
 }
 
 // Returns a job without the rapid moves that would crash, and a mill that has run all of it.
-fn sound_job(actions: [Action]) -> (Job, Mill) {
-  var text = stock_line + "home\ntool 1 diameter 5\nspindle 900\nfeed 100\ncut x 4 y 4 z 2\n"
+fn sound_job(block: Block, actions: [Action]) -> (Text, Mill) {
+  var text = "{block.line}\nhome\ntool 1 diameter 5\nspindle 900\nfeed 100\ncut x 4 y 4 z 2\n"
   start = job.parse(text)
   var machine = Mill.new(start.metal)
   for next in start.program.commands { _ = machine.run(next) }
@@ -67,7 +79,7 @@ fn sound_job(actions: [Action]) -> (Job, Mill) {
     }
   }
 
-  (job.parse(text), machine)
+  (text, machine)
 }
 
 // The mill got `ahead` commands further than the journal knows, and perhaps halfway through one
@@ -90,8 +102,9 @@ fn Bench.stop_halfway(edit self, to: Point) {
   @run([:offset(Point { x: 0, y: 0, z: 0 }), :length(0), :cut(middle)])
 }
 
-// Runs a job up to a crash, and returns the restart as it would be read from its file.
-fn Bench.interrupt(edit self, current: Job, crash: Crash) -> Job {
+// Runs a job up to a crash, and returns the text of its restart.
+fn Bench.interrupt(edit self, text: Str, crash: Crash) -> Text {
+  current = job.parse(text)
   commands = current.program.commands
   confirmed = Int(crash.confirmed) % commands.size
   sent = Progress { sent: confirmed, confirmed }.send_limit(current.program, 6, false)
@@ -113,17 +126,20 @@ fn Bench.interrupt(edit self, current: Job, crash: Crash) -> Job {
 
   run = Run { number: 1, id: "a1", job: current, progress }
   planned = plan(run, verdict)
-  saved = job.parse(planned.job_text(run))
-  expect saved.metal == planned.metal
+  saved_text = planned.job_text(run)
+  saved = job.parse(saved_text)
+  expect saved.metal == planned.metal and saved.continues == "a1"
+  expect saved.program.commands == planned.approach.commands + commands[planned.entry..]
   expect saved.program.states[planned.approach.size()..] == current.program.states[planned.entry..]
   expect holds_at_least(saved.metal, certain)
-  for index in 0..planned.approach.size() {
-    if saved.program.commands[index] is :rapid(_) {
-      expect saved.program.sweep(index) is some(move) and not meets_metal(move, saved.metal)
-    }
+
+  steps = reference.steps(saved_text)
+  expect steps[planned.approach.size()..] == reference.steps(text)[planned.entry..]
+  for step in steps[..planned.approach.size()] {
+    if step.verb == "rapid" { expect not meets_metal(step, saved.metal) }
   }
 
-  saved
+  saved_text
 }
 
 fn holds_at_least(metal: Grid, other: Grid) -> Bool {
@@ -133,16 +149,18 @@ fn holds_at_least(metal: Grid, other: Grid) -> Bool {
 }
 
 // Walks along a move, and looks for a cell that the cutter is in.
-fn meets_metal(move: Sweep, metal: Grid) -> Bool {
+fn meets_metal(move: Step, metal: Grid) -> Bool {
+  (from, to, diameter) = (move.before.tip, move.after.tip, move.before.diameter)
+  cell = metal.stock.cell
   for sample in 0..=10 {
-    x = move.from.x + (move.to.x - move.from.x) * sample / 10
-    y = move.from.y + (move.to.y - move.from.y) * sample / 10
-    z = move.from.z + (move.to.z - move.from.z) * sample / 10
+    x = from[0] + (to[0] - from[0]) * sample / 10
+    y = from[1] + (to[1] - from[1]) * sample / 10
+    z = from[2] + (to[2] - from[2]) * sample / 10
     for row, heights in metal.heights {
       for column, height in heights {
-        across = x - x.clamp(column * 1000, column * 1000 + 1000)
-        along = y - y.clamp(row * 1000, row * 1000 + 1000)
-        is_over = 4 * (across * across + along * along) <= move.diameter * move.diameter
+        across = x - x.clamp(column * cell, (column + 1) * cell)
+        along = y - y.clamp(row * cell, (row + 1) * cell)
+        is_over = 4 * (across * across + along * along) <= diameter * diameter
         if is_over and z <= height { return true }
       }
     }
@@ -152,15 +170,16 @@ fn meets_metal(move: Sweep, metal: Grid) -> Bool {
 }
 
 test "however a job is interrupted, the piece comes out the same" (
+  block: Block,
   actions: Actions,
   crashes: Crashes,
 ) {
-  (original, undisturbed) = sound_job(actions)
-  var bench = Bench { machine: Mill.new(original.metal) }, current = original
+  (original, undisturbed) = sound_job(block, actions)
+  var bench = Bench { machine: Mill.new(job.parse(original).metal) }, current = original
   for crash in crashes { current = bench.interrupt(current, crash) }
 
   bench.machine.reset()
-  bench.run(current.program.commands)
+  bench.run(job.parse(current).program.commands)
   expect bench.machine.piece == undisturbed.piece and bench.machine.state == undisturbed.state
   expect bench.taps_begun.size == actions.count(action => action is :tap(_, _, _))
 }

@@ -4,7 +4,7 @@ import ./grid { Grid }
 import ./program { Program }
 import ./state { State }
 import ./sweep { Sweep }
-import ./units { Coordinate }
+import ./units { Coordinate, Point }
 
 // Inside the stock, the last rapid move stops this many microns above the highest metal.
 const margin = 1000
@@ -50,6 +50,37 @@ pub spec fn is_harmless(approach: Program, index: Int, metal: Grid, goal: State)
       and move.from.z > move.to.z
     :unrepeatable(_) | :end => false
     :home | :tool(_) | :offset(_) | :length(_) | :spindle(_) | :feed(_) | :coolant(_) => true
+  }
+}
+
+pub proof fn rapid_misses_metal(
+  approach: Program,
+  index: Int,
+  metal: Grid,
+  goal: State,
+  point: Point,
+) {
+  require is_harmless(approach, index, metal, goal) and approach.commands[index] is :rapid(_)
+  require approach.touches(index, point)
+
+  claim not metal.holds(point)
+
+  if approach.sweep(index) is some(move) {
+    sweep.touches_only_in_bounds(move, point)
+    if metal.holds(point) {
+      prove grid.overlaps(
+        point.y / metal.stock.cell,
+        metal.stock.cell,
+        move.bounds().front,
+        move.bounds().back,
+      )
+      prove grid.overlaps(
+        point.x / metal.stock.cell,
+        metal.stock.cell,
+        move.bounds().left,
+        move.bounds().right,
+      )
+    }
   }
 }
 

@@ -1,7 +1,7 @@
 // The height of the metal in each cell of the stock.
 import ./stock { Stock }
 import ./sweep { Bounds, Square, Sweep }
-import ./units { Extent }
+import ./units { Extent, Point }
 
 // A cell that has been cut right through has a height of 0.
 pub type Height = Int where 0 <= it <= 1_000_000
@@ -17,7 +17,19 @@ pub type Grid { pub readonly stock: Stock, pub readonly heights: List<List<Heigh
 // The rows or the columns from `start` up to `end`, which is left out.
 pub data Span { start: Size, end: Size }
 
+// The point is in the block, and no higher than the cell that it's in.
+pub spec fn Grid.holds(self, point: Point) -> Bool {
+  0 <= point.x < @stock.width
+    and 0 <= point.y < @stock.depth
+    and point.z <= @heights[point.y / @stock.cell][point.x / @stock.cell]
+}
+
 pub fn Grid.uncut(block: Stock) -> Grid {
+  claim result.stock == block
+  claim every row in result.heights {
+    every height in row { height == block.top }
+  }
+
   row: List<Height> = List.filled(block.columns(), block.top)
   Grid { stock: block, heights: List.filled(block.rows(), row) }
 }

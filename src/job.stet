@@ -5,6 +5,8 @@ import ./grid_text
 import ./program { Program }
 import ./state { Refusal }
 import ./stock { Stock }
+import ./sweep
+import ./units { Point }
 import ./words { Mistake }
 
 pub type Job {
@@ -84,6 +86,11 @@ pub fn Job.metal_after(self, confirmed: Size) -> Grid {
   // all of it.
   claim @is_explained(result, confirmed)
 
+  // So the grid leaves out no metal that may be there.
+  claim every point: Point {
+    if @may_have_metal_at(point, confirmed) { result.holds(point) }
+  }
+
   var metal = @metal
   for index in 0..confirmed {
     if @program.commands[index] is :cut(_) and @program.sweep(index) is some(move) {
@@ -91,7 +98,20 @@ pub fn Job.metal_after(self, confirmed: Size) -> Grid {
     }
   }
 
+  prove every point: Point {
+    if @may_have_metal_at(point, confirmed) { metal.holds(point) }
+  } by {
+    keeps_uncut_metal(self, metal, confirmed, point)
+  }
+
   metal
+}
+
+// There was metal here when the job began, and no confirmed cut has passed through it.
+pub spec fn Job.may_have_metal_at(self, point: Point, confirmed: Int) -> Bool {
+  @metal.holds(point) and not any index in 0..confirmed {
+    @program.touches(index, point) and @program.commands[index] is :cut(_)
+  }
 }
 
 pub spec fn Job.is_explained(self, metal: Grid, confirmed: Int) -> Bool {
@@ -106,4 +126,26 @@ pub spec fn Job.is_explained(self, metal: Grid, confirmed: Int) -> Bool {
         }
       }
     }
+}
+
+proof fn keeps_uncut_metal(job: Job, metal: Grid, confirmed: Int, point: Point) {
+  require job.is_explained(metal, confirmed) and job.may_have_metal_at(point, confirmed)
+
+  claim metal.holds(point)
+
+  row = point.y / metal.stock.cell
+  column = point.x / metal.stock.cell
+  square = metal.stock.square(row, column)
+  height = metal.heights[row][column]
+  prove every index in 0..confirmed {
+    if job.program.sweep(index) is some(move)
+        and move.clears(square, height)
+        and point.z >= height {
+      job.program.touches(index, point)
+    }
+  } by {
+    if job.program.sweep(index) is some(move) {
+      sweep.touches_all_it_clears(move, square, height, point)
+    }
+  }
 }

@@ -3,6 +3,7 @@ import ./command { Command }
 import ./state { Refusal, State }
 import ./stock { Stock }
 import ./sweep { Sweep }
+import ./units { Point }
 
 // `states[n]` is the state once the first n commands have run.
 pub type Program {
@@ -33,6 +34,17 @@ pub fn Program.add(edit self, take next: Command) {
   if @commands.is_empty() and next is not :home { fail Refusal.not_homed }
   @states.push(@last_state().after(next, @stock))
   @commands.push(next)
+}
+
+// The tool passes through this point as it runs a command.
+pub spec fn Program.touches(self, index: Int, point: Point) -> Bool {
+  0 <= index < @commands.size
+    and @states[index].tool is some(tool)
+    and Sweep {
+      from: @states[index].tip,
+      to: @states[index + 1].tip,
+      diameter: tool.diameter,
+    }.touches(point)
 }
 
 // Returns the straight path from before a command to after it, or none if there's no tool yet.

@@ -5,6 +5,7 @@ import ./grid { Grid }
 import ./grid_text
 import ./journal { Run }
 import ./program { Program }
+import ./units { Point }
 
 // `entry` is the index of the first of the old job's commands that's kept.
 pub data Restart { entry: Size, metal: Grid, approach: Program }
@@ -27,13 +28,50 @@ pub fn plan(run: Run, verdict: Verdict?) -> Restart {
     }
   }
 
+  // The harm that must never happen, in words that don't rest on how the grid is worked out.
+  claim if succeeds { avoids_metal(result.approach, run) }
+
   entry_index = entry.choose(run.job.program, run.progress, verdict)
   metal = run.job.metal_after(run.progress.confirmed)
   way_in = approach.build(metal, run.job.program.states[entry_index]) catch refusal {
     panic("the mill would refuse the approach: {refusal.message}")
   }
 
+  proof harmless_approach_avoids_metal(way_in, metal, run)
   Restart { entry: entry_index, metal, approach: way_in }
+}
+
+// No rapid move takes any part of the tool through a point that may still be metal.
+spec fn avoids_metal(way_in: Program, run: Run) -> Bool {
+  every index in 0..way_in.commands.size {
+    every point: Point {
+      if way_in.commands[index] is :rapid(_) and way_in.touches(index, point) {
+        not run.job.may_have_metal_at(point, run.progress.confirmed)
+      }
+    }
+  }
+}
+
+proof fn harmless_approach_avoids_metal(way_in: Program, metal: Grid, run: Run) {
+  require every index in 0..way_in.commands.size {
+    approach.is_harmless(way_in, index, metal, way_in.last_state())
+  }
+
+  require every point: Point {
+    if run.job.may_have_metal_at(point, run.progress.confirmed) { metal.holds(point) }
+  }
+
+  claim avoids_metal(way_in, run)
+
+  prove every index in 0..way_in.commands.size {
+    every point: Point {
+      if way_in.commands[index] is :rapid(_) and way_in.touches(index, point) {
+        not metal.holds(point)
+      }
+    }
+  } by {
+    approach.rapid_misses_metal(way_in, index, metal, way_in.last_state(), point)
+  }
 }
 
 // Says where the restart enters the job that was interrupted.

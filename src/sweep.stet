@@ -11,6 +11,15 @@ pub data Sweep { from: Point, to: Point, diameter: Extent }
 // The ground that one cell of a grid stands on.
 pub data Square { x: Int, y: Int, size: Extent }
 
+// At some step, this point was inside the cutter, which goes up without end from its flat tip.
+pub spec fn Sweep.touches(self, point: Point) -> Bool {
+  any step in 0..=steps { @touches_at(step, point) }
+}
+
+spec fn Sweep.touches_at(self, step: Int, point: Point) -> Bool {
+  place(@from.z, @to.z, step) <= point.z * steps and @reaches(step, point.x, point.y)
+}
+
 // At some step, the cutter stood over the whole square with its end at `height` or below.
 pub spec fn Sweep.clears(self, square: Square, height: Int) -> Bool {
   any step in 0..=steps { @clears_at(step, square, height) }
@@ -115,7 +124,25 @@ pub fn Sweep.bounds(self) -> Bounds {
 pub fn Sweep.lowest_z(self) -> Coordinate { min(@from.z, @to.z) }
 
 // So metal that's outside the bounds, or below `lowest_z`, is out of the cutter's way.
-pub proof fn stays_in_bounds(move: Sweep, step: Step, x: Int, y: Int) {
+pub proof fn touches_only_in_bounds(move: Sweep, point: Point) {
+  require move.touches(point)
+
+  claim move.bounds().left <= point.x <= move.bounds().right
+  claim move.bounds().front <= point.y <= move.bounds().back
+  claim point.z >= move.lowest_z()
+
+  prove every step in 0..=steps {
+    if move.touches_at(step, point) {
+      move.bounds().left <= point.x <= move.bounds().right
+        and move.bounds().front <= point.y <= move.bounds().back
+        and point.z >= move.lowest_z()
+    }
+  } by {
+    stays_in_bounds(move, step, point.x, point.y)
+  }
+}
+
+proof fn stays_in_bounds(move: Sweep, step: Step, x: Int, y: Int) {
   require move.reaches(step, x, y)
 
   claim move.bounds().left <= x <= move.bounds().right
@@ -134,7 +161,21 @@ proof fn within_radius(across: Int, along: Int, diameter: Int) {
 }
 
 // So testing a square's corners is enough.
-pub proof fn corners_suffice(move: Sweep, step: Step, square: Square, height: Int, x: Int, y: Int) {
+pub proof fn touches_all_it_clears(move: Sweep, square: Square, height: Int, point: Point) {
+  require move.clears(square, height) and point.z >= height
+  require square.x <= point.x <= square.x + square.size
+  require square.y <= point.y <= square.y + square.size
+
+  claim move.touches(point)
+
+  prove every step in 0..=steps {
+    if move.clears_at(step, square, height) { move.touches_at(step, point) }
+  } by {
+    corners_suffice(move, step, square, height, point.x, point.y)
+  }
+}
+
+proof fn corners_suffice(move: Sweep, step: Step, square: Square, height: Int, x: Int, y: Int) {
   require move.clears_at(step, square, height)
   require square.x <= x <= square.x + square.size and square.y <= y <= square.y + square.size
 

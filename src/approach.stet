@@ -13,7 +13,10 @@ const margin = 1000
 // rate.
 pub fn build(metal: Grid, goal: State) -> Program {
   require not goal.in_operation and (goal.is_above(metal.stock) or goal.can_cut())
+  proved require goal.tool is not none or goal.tip == metal.stock.home()
 
+  claim never fails
+  claim never panics
   claim if succeeds { result.stock == metal.stock and result.last_state() == goal }
   claim if succeeds { result.commands.first() == some(Command.home) }
   claim if succeeds {

@@ -36,7 +36,12 @@ pub fn operation_in_doubt(job: Program, progress: Progress) -> Operation? {
   if not is_starting and not job.states[next].in_operation { return none }
 
   var start = next, end = next + 1
-  while job.states[start].in_operation { start -= 1 }
+  while job.states[start].in_operation {
+    invariant job.states[start].in_operation or job.commands.get(start) is some(:unrepeatable(_))
+
+    start -= 1
+  }
+
   while job.states[end].in_operation { end += 1 }
   :unrepeatable(name) = job.commands[start] else panic("only `unrepeatable` starts an operation")
   Operation { name, start, end }
@@ -88,6 +93,8 @@ pub fn choose(job: Program, progress: Progress, verdict: Verdict?) -> Size {
 
 // Going down into the stock has to be done by a cut.
 pub fn can_enter(job: Program, at: State) -> Bool {
+  claim if at.in_operation { not result }
+
   not at.in_operation and (at.is_above(job.stock) or at.can_cut())
 }
 

@@ -21,6 +21,8 @@ pub type Job {
 pub data BadJob { line: Int, message: Text }
 
 pub fn parse(text: Str) -> Job {
+  claim if succeeds { not result.program.last_state().in_operation }
+
   var parsed: Job? = none
   for index, line in text.lines() {
     line_words = words.split(line)

@@ -7,6 +7,11 @@ import ./progress { Progress }
 
 pub data Run { number: Size, id: Text, job: Job, progress: Progress }
 
+// The feeder could have got this far in the job, and each of the job's operations has an end.
+pub spec fn Run.is_sound(self) -> Bool {
+  @progress.is_possible_for(@job.program) and not @job.program.last_state().in_operation
+}
+
 pub type Problem = in_use | empty | out_of_turn | damaged(run: Size, reason: Text)
 
 pub fn Problem.message(self) -> Text {
@@ -30,6 +35,7 @@ pub fn lock(folder: Path) -> Journal {
 // This needs no lock, though without one the run may still be going on.
 pub fn latest_run(folder: Path) -> Run? {
   claim if succeeds { is_latest(result, folder) }
+  claim if succeeds and result is some(run) { run.is_sound() }
 
   number = try io.list_names(folder).filter_map(run_number).max()
   file = io.open(run_file(folder, number))
@@ -59,6 +65,7 @@ spec fn is_latest(run: Run?, folder: Path) -> Bool {
 // syncs the file, or a power cut could take back what the caller has acted on.
 pub fn Journal.ended_run(self) -> Run? {
   claim if succeeds { is_latest(result, @folder) }
+  claim if succeeds and result is some(run) { run.is_sound() }
   claim if succeeds and result is some(run) {
     io.sync(run_file(@folder, run.number)) returned _ and io.sync(@folder) returned _
   }

@@ -14,6 +14,7 @@ pub type Program {
   claim @states.size == @commands.size + 1
   claim @states[0] == State { tip: @stock.home() }
   claim every i in 0..@commands.size { leads_to(@states[i], @commands[i], @stock, @states[i + 1]) }
+  claim every at in @states { at.tool is not none or at.tip == @stock.home() }
 
 spec fn leads_to(before: State, next: Command, block: Stock, after: State) -> Bool {
   reached = before.after(next, block) catch _ { return false }

@@ -12,6 +12,12 @@ pub data Restart { entry: Size, metal: Grid, approach: Program }
 
 pub fn plan(run: Run, verdict: Verdict?) -> Restart {
   require run.progress.is_possible_for(run.job.program)
+  proved require run.is_sound()
+
+  // A plan can always be made, unless it's up to the machinist.
+  claim never panics
+  claim terminates
+  claim fails == (entry.choose(run.job.program, run.progress, verdict) fails _)
 
   claim if succeeds { run.job.is_explained(result.metal, run.progress.confirmed) }
   claim if succeeds {
@@ -33,6 +39,8 @@ pub fn plan(run: Run, verdict: Verdict?) -> Restart {
 
   entry_index = entry.choose(run.job.program, run.progress, verdict)
   metal = run.job.metal_after(run.progress.confirmed)
+  prove metal.stock == run.job.program.stock
+  prove entry.can_enter(run.job.program, run.job.program.states[entry_index])
   way_in = approach.build(metal, run.job.program.states[entry_index]) catch refusal {
     panic("the mill would refuse the approach: {refusal.message}")
   }

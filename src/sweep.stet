@@ -8,8 +8,11 @@ pub type Step = Int where 0 <= it <= steps
 
 pub data Sweep { from: Point, to: Point, diameter: Extent }
 
+// A cell starts inside the stock, though it may end beyond it.
+pub type CellStart = Int where 0 <= it < 1_000_000
+
 // The ground that one cell of a grid stands on.
-pub data Square { x: Int, y: Int, size: Extent }
+pub data Square { x: CellStart, y: CellStart, size: Extent }
 
 // At some step, this point was inside the cutter, which goes up without end from its flat tip.
 pub spec fn Sweep.touches(self, point: Point) -> Bool {
@@ -66,7 +69,7 @@ fn Sweep.covers(self, step: Step, square: Square) -> Bool {
     and @covers_point(step, right, back)
 }
 
-fn Sweep.covers_point(self, step: Step, x: Int, y: Int) -> Bool {
+fn Sweep.covers_point(self, step: Step, x: Coordinate, y: Coordinate) -> Bool {
   claim result == @reaches(step, x, y)
 
   across = i128((x - @from.x) * steps - (@to.x - @from.x) * step)
@@ -94,7 +97,7 @@ fn Sweep.likely_steps(self, square: Square) -> (Step, Step)? {
 }
 
 // Estimates when the cutter comes over a point and when it leaves, as fractions of the move.
-fn Sweep.time_over(self, x: Int, y: Int) -> (F64, F64)? {
+fn Sweep.time_over(self, x: Coordinate, y: Coordinate) -> (F64, F64)? {
   (move_x, move_y) = (F64(@to.x - @from.x), F64(@to.y - @from.y))
   (point_x, point_y) = (F64(x - @from.x), F64(y - @from.y))
   length_squared = move_x * move_x + move_y * move_y

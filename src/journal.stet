@@ -12,6 +12,12 @@ pub spec fn Run.is_sound(self) -> Bool {
   @progress.is_possible_for(@job.program) and not @job.program.last_state().in_operation
 }
 
+spec fn Run.is_saved_as(self, bytes: [u8]) -> Bool {
+  contents = journal_format.parse(bytes) catch _ { return false }
+  fed = job.parse(contents.job_text) catch _ { return false }
+  @id == contents.run_id and @progress == contents.progress and @job == fed
+}
+
 pub type Problem = in_use | empty | out_of_turn | damaged(run: Size, reason: Text)
 
 pub fn Problem.message(self) -> Text {
@@ -35,6 +41,14 @@ pub fn lock(folder: Path) -> Journal {
 // This needs no lock, though without one the run may still be going on.
 pub fn latest_run(folder: Path) -> Run? {
   claim if succeeds { is_latest(result, folder) }
+  claim if succeeds and result is some(run) {
+    io.open(run_file(folder, run.number)) returned _
+      and io.open.calls.size == 1
+      and any io.File.read_exact(_, at, size) returned some(bytes) {
+        at == 0 and io.File.size returned size and run.is_saved_as(bytes)
+      }
+  }
+
   claim if succeeds and result is some(run) { run.is_sound() }
 
   number = try io.list_names(folder).filter_map(run_number).max()
@@ -101,6 +115,15 @@ pub type Recorder { run_id: Text, file: io.Appender }
 
 // The run keeps its own copy of the job, so it doesn't matter what becomes of the job's file.
 pub fn Journal.begin_run(self, number: Size, job_text: Str) -> Recorder {
+  claim if succeeds {
+    io.save_new(
+      run_file(@folder, number),
+      journal_format.beginning(result.run_id, job_text),
+    ) returned _
+  }
+
+  claim before io.open_appender(path) { path == run_file(@folder, number) }
+
   run_id = codec.hex(Random.bytes(8))
   path = run_file(@folder, number)
   io.save_new(path, journal_format.beginning(run_id, job_text))
@@ -110,6 +133,12 @@ pub fn Journal.begin_run(self, number: Size, job_text: Str) -> Recorder {
 pub fn Recorder.record(edit self, progress: Progress) {
   claim if succeeds { last io.Appender.sync returned _ }
   claim before io.Appender.sync(_) { io.Appender.add returned _ }
+  claim if succeeds {
+    @file.added == old @file.added + journal_format.record(old @run_id, progress)
+      and @file.synced_size == @file.size
+  }
+
+  claim @run_id == old @run_id
 
   @file.add(journal_format.record(@run_id, progress))
   @file.sync()

@@ -29,6 +29,10 @@ fn header(run_id: Str, job_text: [u8]) -> Text {
 }
 
 pub fn record(run_id: Str, progress: Progress) -> Text {
+  claim result.starts_with(
+    "sent {progress.sent.zero_pad(10)} confirmed {progress.confirmed.zero_pad(10)} "
+  )
+
   counts = "sent {progress.sent.zero_pad(10)} confirmed {progress.confirmed.zero_pad(10)}"
   "{counts} {checksum(run_id, counts)}\n"
 }
@@ -38,6 +42,8 @@ pub fn record(run_id: Str, progress: Progress) -> Text {
 fn checksum(run_id: Str, bytes: [u8]) -> Text { crc.crc32(crc.crc32(0, run_id), bytes).hex(8) }
 
 pub fn parse(bytes: [u8]) -> Contents {
+  claim if succeeds { ends_near(bytes, record(result.run_id, result.progress)) }
+
   (first_line, some(rest)) = bytes.cut('\n') else fail Damage.header
   ["rejoin-journal", "1", "run", run_id, "job", size_word, _] =
     (first_line.utf8() else fail Damage.header).words().list() else fail Damage.header
@@ -53,11 +59,23 @@ pub fn parse(bytes: [u8]) -> Contents {
   }
 }
 
+// The record is there in full, and at most one record's worth of bytes comes after it.
+pub spec fn ends_near(bytes: [u8], whole_record: [u8]) -> Bool {
+  any after in 0..=record_size {
+    after <= bytes.size and bytes[..bytes.size - after].ends_with(whole_record)
+  }
+}
+
 // Each record is synced before the next is written, so a crash can only tear the last. Nothing was
 // sent on the strength of a torn one. If more than that is wrong, what was sent can't be known.
 fn last_progress(run_id: Str, records: [u8]) -> Progress? {
+  claim if result is some(progress) { ends_near(records, record(run_id, progress)) }
+
   for slot in reverse max(records.size.ceil_div(record_size) - 2, 0)..records.size / record_size {
     bytes = records[slot * record_size..][..record_size]
+
+    // Without this, the prover takes long to find where the record ends.
+    prove records[..records.size - (records.size - (slot + 1) * record_size)].ends_with(bytes)
     if parse_record(run_id, bytes) is some(progress) { return progress }
   }
 
@@ -65,6 +83,8 @@ fn last_progress(run_id: Str, records: [u8]) -> Progress? {
 }
 
 fn parse_record(run_id: Str, bytes: [u8]) -> Progress? {
+  claim if result is some(progress) { bytes == record(run_id, progress) }
+
   ["sent", sent_word, "confirmed", confirmed_word, _] =
     (try bytes.utf8()).words().list() else return none
   sent = try Size.of(try sent_word.to_int())

@@ -10,6 +10,20 @@ test "a journal reads back as it was written" (job_text: Text) {
     == Contents { run_id: "a1", job_text, progress: second }
 }
 
+// A record has ten digits for each count.
+type Count = Int where 0 <= it <= 9_999_999_999
+type TornSize = Int where 0 <= it < record_size
+
+test "the last whole record is the one that's read" (counts: List<(Count, Count)>, torn: TornSize) {
+  var saved = beginning("a1", "home"), latest = Progress {}
+  for (one, other) in counts {
+    latest = Progress { sent: max(one, other), confirmed: min(one, other) }
+    saved.add(record("a1", latest))
+  }
+
+  expect parse(saved + record("a1", second)[..torn]).progress == latest
+}
+
 // Journals on the owner's disk have to stay readable.
 test "the format doesn't change" {
   expect sample().utf8() == """

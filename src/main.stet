@@ -21,8 +21,19 @@ import ./stop_button
 claim never uses link.Link.send except [feeder.feed]
 claim never uses network except [link.connect, link.Link.send, link.Link.receive, simulate_mill]
 
-// Only that loop adds records to a journal.
+// Only that loop adds records to a journal, and nothing removes or replaces a run.
 claim never uses journal.Recorder.record except [feeder.feed]
+
+claim never uses files except [
+  files.read,
+  io.make_folders,
+  io.save_new,
+  journal.lock,
+  journal.Journal.ended_run,
+  journal.Journal.begin_run,
+  journal.Recorder.record,
+  simulate_mill,
+]
 
 // Feeds a job to a mill, and plans a safe restart if it's interrupted.
 type Rejoin =
@@ -78,6 +89,26 @@ fn check(path: Path) {
 }
 
 fn feed(path: Path, mill: settings.Peer, folder: Path) -> Exit {
+  // A run only begins for a job that follows the latest one, as it was read under the lock.
+  claim before journal.Journal.begin_run(_, number, text) {
+    last journal.Journal.ended_run(_) returned latest
+      and job.parse(text) returns next
+      and journal.next_run_number(latest, next) returns following
+      and number == following
+  }
+
+  // The job that's fed is the one that the journal has a copy of.
+  claim before feeder.feed(program, _, _, _) {
+    last journal.Journal.begin_run(_, _, text) returned _
+      and job.parse(text) returns saved
+      and saved.program == program
+  }
+
+  claim feeder.feed.calls.size <= 1
+  claim if succeeds and result is :done {
+    last feeder.feed returned outcome and outcome.ending is :finished
+  }
+
   text = io.read_text(path)
   fed = job.parse(text)
   io.make_folders(folder)
@@ -114,10 +145,28 @@ fn show_status(folder: Path) {
 }
 
 fn PlanOptions.verdict(self) -> Verdict? {
+  claim match result {
+    some(:done(name)) => @done == name
+    some(:redo(name)) => @redo == name
+    none => @done is none and @redo is none
+  }
+
   @done.map(name => Verdict.done(name)) else @redo.map(name => Verdict.redo(name))
 }
 
 fn plan(folder: Path, out: Path, verdict: Verdict?) -> Exit {
+  // What's saved is the plan for the latest run, with the machinist's own verdict.
+  claim before io.save_new(path, text, _) {
+    path == out
+      and last journal.Journal.ended_run(_) returned some(latest)
+      and last restart.plan(interrupted, given) returned planned
+      and interrupted == latest
+      and given == verdict
+      and text == planned.job_text(latest)
+  }
+
+  claim if succeeds and result is :done { io.save_new returned _ }
+
   locked = journal.lock(folder)
   last = locked.ended_run() else fail journal.Problem.empty
   if last.progress.confirmed == last.job.program.size() {

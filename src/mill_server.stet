@@ -65,6 +65,11 @@ fn receive_lines(feeder: net.Conn, put: fn(take Text) -> Bool) {
 }
 
 fn run_commands(edit machine: Mill, feeder: net.Conn, options: Options, next_line: fn() -> Text?) {
+  // The mill only says that it has done as many commands as it has run without an alarm.
+  claim before send_reply(_, reply) {
+    if reply is :done(count) { count == Mill.run.calls.size and Mill.run never failed }
+  }
+
   greeting = next_line() else return
   loaded = machine.piece.stock.line()
   if greeting != loaded { fail Alarm { message: "the mill is loaded with `{loaded}`" } }
@@ -72,6 +77,8 @@ fn run_commands(edit machine: Mill, feeder: net.Conn, options: Options, next_lin
 
   var finished = 0, time_owed = 0s
   while next_line() is some(line) {
+    invariant finished == Mill.run.calls.size and Mill.run never failed
+
     next = command.parse(words.split(line)) catch e { fail Alarm { message: e.message } }
     time_owed += machine.run(next) / options.speed
 

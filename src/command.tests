@@ -21,6 +21,12 @@ test complaint {
   "unrepeatable a;b" => "a name has up to 64 letters, digits, _ and -, and doesn't start with -"
 }
 
+test "a name is short, and can't be taken for an option" {
+  expect complaint("unrepeatable {"a".repeat(64)}") == "accepted"
+  expect complaint("unrepeatable {"a".repeat(65)}").starts_with("a name has up to 64")
+  expect complaint("unrepeatable -a").starts_with("a name has up to 64")
+}
+
 test "a command reads back as it was written" (generated: Command) {
   // Random text is seldom a valid name.
   command: Command = if generated is :unrepeatable(_) { :unrepeatable("tap_1") } else { generated }

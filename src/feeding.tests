@@ -135,6 +135,18 @@ test "a signal lets an unrepeatable operation finish" with scenarios {
   })
 }
 
+test "a shutdown's second signal doesn't cut the stop short" with scenarios {
+  with_shop(1, _ => {
+    feeding = start_feeding("job")
+    wait(1s)
+    feeding.signal(:term)
+    wait(1s)
+    feeding.signal(each(:term, :hup))
+    expect feeding.wait_for_exit(1m) == 3
+    expect recorded_progress() == Progress { sent: 5, confirmed: 5 }
+  })
+}
+
 test "a second Ctrl-C quits at once" with scenarios {
   with_shop(1, _ => {
     feeding = start_feeding("job")

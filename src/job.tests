@@ -1,6 +1,6 @@
 import ./command { Tool }
 import ./state { State }
-import ./units { Point }
+import ./units { Extent, Point }
 
 const header = "stock 20 10 5 cell 1 clearance 10\n"
 const ready = "home\ntool 1 diameter 4\nspindle 900\nfeed 100\n"
@@ -33,6 +33,8 @@ test "a job starts with its stock, and then goes home" {
   expect complaint("# nothing\n") == "1: the job has no `stock` line"
   expect complaint("\nhome") == "2: expected `stock WIDTH DEPTH HEIGHT cell SIZE clearance HEIGHT`"
   expect complaint("stock 1000 1000 1 cell 0.1 clearance 1")
+    == "1: the stock has more than 25,000,000 cells, so make them larger"
+  expect complaint("stock 500 500.001 1 cell 0.1 clearance 1")
     == "1: the stock has more than 25,000,000 cells, so make them larger"
   expect complaint(header + "coolant on") == "2: the first command has to be `home`"
 }
@@ -74,6 +76,35 @@ test "only the confirmed cuts remove metal, and a rapid move removes none" {
 test "a job can start from metal that's already been cut" {
   left = parse(slot).metal_after(7)
   expect parse(header + "home\n" + grid_text.lines(left)).metal == left
+}
+
+type Cells = Int where 1 <= it <= 6
+type Cell = Int where 1 <= it <= 100_000
+
+test "any stock and its metal read back as they were written" (
+  size: (Cells, Cells, Cell),
+  top: Extent,
+  clearance: Extent,
+  holes: List<(u8, u8, grid.Height)>,
+) {
+  // The last column and row are only a micron wide.
+  (columns, rows, cell) = size
+  block = Stock {
+    width: (columns - 1) * cell + 1,
+    depth: (rows - 1) * cell + 1,
+    top,
+    cell,
+    clearance,
+  }
+
+  var metal = Grid.uncut(block)
+  for (row, column, height) in holes { metal.lower(Int(row) % rows, Int(column) % columns, height) }
+  expect parse("{block.line()}\n{grid_text.lines(metal)}").metal == metal
+}
+
+test "a job continues at most one run" {
+  expect parse(header + "continues a1").continues == "a1"
+  expect complaint(header + "continues a1\ncontinues b2") == "3: `continues b2` isn't a command"
 }
 
 test "a row of metal has to fit the stock" {

@@ -1,4 +1,6 @@
+import tasks
 import server/scenarios { CommandResult, HostProcess, read_file, wait }
+import ./job
 import ./journal_format
 import ./progress { Progress }
 import ./shop { desk, failure, feed, plan, sample_job, start_feeding, wait_for_command, with_shop }
@@ -163,10 +165,44 @@ test "a damaged latest run is never passed over for the one before it" with scen
   })
 }
 
+test "a restart of one workpiece can't be fed to another" with scenarios {
+  with_shop(1, mill => {
+    interrupt("job", mill, "cut x 8")
+    expect plan("--out rest").exit_code == 0
+    expect desk().run_command("feed job --mill server:7070 --journal other").exit_code == 0
+    expect desk().run_command("feed rest --mill server:7070 --journal other") == out_of_turn()
+
+    // Only the run's id tells them apart, so it has to be too long to match by chance.
+    continued = job.parse(desk().read_file("rest") else "").continues
+    expect continued is some(run_id) and run_id.size == 16
+  })
+}
+
+test "a restart that three people feed at once runs once" with scenarios {
+  with_shop(20, mill => {
+    desk().write_file("part/1.journal", journal_format.beginning("a1", sample_job))
+    expect plan("--out rest").exit_code == 0
+
+    // The last one comes with the others, during the run or after it.
+    delays = [0ms, 0ms, each(0ms, 500ms, 10s)]
+    results = simulate(only: [], () => tasks.map(delays, delay => {
+      _ = tasks.sleep(delay)
+      feed("rest")
+    }))
+
+    in_use = failure(1, "another rejoin is using this journal")
+    expect results.count(ended => ended.exit_code == 0) == 1
+    expect results.count(ended => ended == in_use or ended == out_of_turn()) == 2
+    wait(1s)
+    expect read_file("piece") == good_piece and taps(mill) == 1
+  })
+}
+
 test "plan refuses a live, empty or damaged journal, and replaces no file" with scenarios {
   with_shop(1, _ => {
     desk().write_file("part/notes.txt", "")
     expect plan("--out rest") == failure(1, "this journal has no run")
+    expect desk().run_command("status --journal part") == failure(1, "this journal has no run")
 
     feeding = start_feeding("job")
     wait(1s)

@@ -35,6 +35,14 @@ test "a report has the settings and the metal from the confirmed commands alone"
     """
 }
 
+test "a cut that was only sent leaves the map as it was" {
+  expect report_at(7, 10).cut_text("Metal").1 == report_at(7, 7).cut_text("Metal").1
+  expect report_at(7, 10).contains("\n  ##66################\n")
+}
+
+expect settings(State { tip: units.Point { x: 0, y: 0, z: 0 }, has_coolant: true })
+  .ends_with("coolant  on")
+
 test "before anything is confirmed, there are no settings to report" {
   expect report_at(0, 1)
     .starts_with("run 2: 0 of 27 commands confirmed\nsent but not confirmed: line 2\n\nMetal")

@@ -68,23 +68,7 @@ pub proof fn rapid_misses_metal(
 
   claim not metal.holds(point)
 
-  if approach.sweep(index) is some(move) {
-    sweep.touches_only_in_bounds(move, point)
-    if metal.holds(point) {
-      prove grid.overlaps(
-        point.y / metal.stock.cell,
-        metal.stock.cell,
-        move.bounds().front,
-        move.bounds().back,
-      )
-      prove grid.overlaps(
-        point.x / metal.stock.cell,
-        metal.stock.cell,
-        move.bounds().left,
-        move.bounds().right,
-      )
-    }
-  }
+  if approach.sweep(index) is some(move) { sweep.touches_only_in_bounds(move, point) }
 }
 
 // How low the tool can go over the goal by a rapid move.

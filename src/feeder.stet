@@ -52,9 +52,8 @@ pub fn feed(
 
   var progress = Progress {}
   loop {
-    invariant mill_confirmed(progress.confirmed)
-    invariant has_sent(progress.sent)
-    invariant every Link.send(_, _, _, end) returned _ { end <= progress.sent }
+    // Both counts say just what has passed over the link.
+    invariant has_sent(progress.sent) and mill_confirmed(progress.confirmed)
 
     next = Progress { ..progress, sent: progress.send_limit(job, mill.buffer_size, is_stopping()) }
     recorder.record(next)

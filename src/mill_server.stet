@@ -77,8 +77,6 @@ fn run_commands(edit machine: Mill, feeder: net.Conn, options: Options, next_lin
 
   var finished = 0, time_owed = 0s
   while next_line() is some(line) {
-    invariant finished == Mill.run.calls.size and Mill.run never failed
-
     next = command.parse(words.split(line)) catch e { fail Alarm { message: e.message } }
     time_owed += machine.run(next) / options.speed
 

@@ -56,6 +56,8 @@ pub fn Sweep.cleared_height(self, square: Square) -> Int? {
   step = if @covers(lowest, square) { lowest } else { middle }
   if not @covers(step, square) { return none }
   cleared = @from.z + ((@to.z - @from.z) * step).ceil_div(steps)
+
+  // This is the step that `clears` asks for.
   prove @clears_at(step, square, cleared)
   cleared
 }

@@ -79,6 +79,7 @@ spec fn is_latest(run: Run?, folder: Path) -> Bool {
 // syncs the file, or a power cut could take back what the caller has acted on.
 pub fn Journal.ended_run(self) -> Run? {
   claim if succeeds { is_latest(result, @folder) }
+  claim if succeeds { last latest_run(@folder) returned found and found == result }
   claim if succeeds and result is some(run) { run.is_sound() }
   claim if succeeds and result is some(run) {
     io.sync(run_file(@folder, run.number)) returned _ and io.sync(@folder) returned _

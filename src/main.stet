@@ -21,18 +21,21 @@ import ./stop_button
 claim never uses link.Link.send except [feeder.feed]
 claim never uses network except [link.connect, link.Link.send, link.Link.receive, simulate_mill]
 
-// Only that loop adds records to a journal, and nothing removes or replaces a run.
+// Only that loop adds records to a journal.
 claim never uses journal.Recorder.record except [feeder.feed]
+claim never uses io.Appender.add except [journal.Recorder.record]
 
+// No file is removed or replaced, apart from the simulated mill's `--piece`.
 claim never uses files except [
   files.read,
   io.make_folders,
   io.save_new,
-  journal.lock,
-  journal.Journal.ended_run,
-  journal.Journal.begin_run,
-  journal.Recorder.record,
-  simulate_mill,
+  io.lock,
+  io.sync,
+  io.open_appender,
+  io.Appender.add,
+  io.Appender.sync,
+  mill_server.serve,
 ]
 
 // Feeds a job to a mill, and plans a safe restart if it's interrupted.

@@ -28,6 +28,9 @@ The spec is a short brief. These were decided without an answer from the owner.
   pauses briefly there.
 - A journal takes a job without `continues` only as its first run, and after that only a restart of
   its latest run. A job that the mill refuses at the start leaves no run.
+- The latest run is the highest number that's followed by `.journal`, and other files in the folder
+  are ignored. If that run is damaged, the journal is refused, and an earlier run is never used.
+- A second SIGTERM or SIGHUP doesn't hurry a feeder that's stopping.
 - A torn or damaged last record is ignored. If more of the journal's end is unreadable, or its copy
   of the job is damaged, the journal is refused.
 - `plan` never replaces a file, fails for a run that finished, and refuses a verdict that nobody

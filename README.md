@@ -52,29 +52,61 @@ three decimals. A job begins with its `stock` line, and its first command is `ho
 
 ## What's proved
 
+The plan, from a run that has been read into memory:
 - In the grid that a restart is planned on, a cell is only lower than at the job's start if one
   confirmed cut passed over the whole of it, at least that low.
-- Each rapid move of an approach stays above every cell that the tool could touch. Its only cut goes
-  straight down to the entry point.
+- Each `rapid` of an approach stays above every cell that the tool could touch. So it meets no point
+  that was metal at the job's start, unless a confirmed cut has been through that point. A cut in an
+  approach only goes straight down to the entry point.
 - An approach ends with exactly the tool, offsets, settings and position that the job had there.
+- Each command changes those as the table above says, and changes nothing else.
 - The entry point is never inside an unrepeatable operation, and never before one that was sent,
-  unless its end is unconfirmed and the machinist said to redo it. With no verdict, choosing an
-  entry point fails just when an operation is in doubt.
+  unless its end is unconfirmed and the machinist said to redo it.
 - The entry point skips no unconfirmed command, except in an operation that the machinist says is
   done.
-- Commands are sent only after a record that counts them has been added to the journal and synced.
+- Working out a plan always ends, and never panics. With no verdict, it fails just when an operation
+  is in doubt.
 
-These are about the plan in memory and the order of the feeder's calls. They rely on src/state.stet
-for what each command does, which the simulated mill uses too.
+Feeding:
+- Commands are sent only after a record that counts them has been added to the journal and synced.
+  The start of an unrepeatable operation is recorded twice.
+- A run sends its job's commands in order, and sends none twice and skips none. That job is the one
+  that the journal has a copy of. `feed` only reports it finished if all of it was confirmed.
+- The journal only counts a command as confirmed once a `done` reply for it has been read. The
+  simulated mill only gives that reply for a command that it has run without an alarm.
+
+The journal:
+- `plan` and `feed` act on the run with the highest number in the folder, and `feed` only begins a
+  run for a job that continues that one, or for a first job if there's none.
+- The progress that's read from a run's file is that of a whole record, with at most one record's
+  worth of bytes after it.
+- No file is removed or replaced, apart from the simulated mill's `--piece`.
+
+## Where the proofs stop
+
+- They take a job as it was parsed, including the grid in its `metal` lines, and they end at the plan
+  in memory. Reading a job's text, and writing a command or a restart as text, are only tested.
+- An approach begins with `home`, and may change the tool. Both are taken to be safe. The job's own
+  moves after the entry point are kept as they were written, and nothing is proved of them.
+- Of the disk and the network, they cover which calls are made, with what and in what order. What
+  survives a crash, and how replies are split into lines, are only tested.
 
 ## What's only tested
 
-- That a plan can always be made, and that the saved job reads back as the plan. Generated jobs are
-  interrupted up to four times, even in mid-move, and the simulated mill has to make the same piece.
-- The journal's bytes, its lock, and refusing a job that doesn't follow its latest run. The real
-  program runs through simulated kills, power cuts, full disks and network faults.
-- That cuts do lower the grid, how far a restart backs up, the job language, the mill and signals.
+- That the saved job reads back as the plan, and makes the same part. Generated jobs are interrupted
+  up to four times, even in mid-move, and the simulated mill has to make the same piece. The mill
+  shares the planner's code for what a command means, so both are also compared with
+  src/reference.tests, which reads the job language by itself.
+- That a run's last whole record is the one that's read, the checksums, and the journal's lock. The
+  real program runs through simulated kills, power cuts, full disks and network faults, with feeders
+  that race each other, a mill that talks nonsense, and a dozen restarts of one piece.
+- That a verdict with the right name is accepted, that cuts do lower the grid, and how far a restart
+  backs up.
+- `status`, signals, and how the simulated mill cuts, crashes and keeps time.
 - The scripts in test/ kill the built program, on the example and on large jobs. Planning a restart
   of a million moves took about 8 s and 190 MB.
 
-Each time a journal is read, it's checked against its checksums and its job.
+## What's checked as it runs
+
+Each time a journal is read, it's checked against its checksums and its job. The simulated mill
+checks each `rapid` against its own piece.

@@ -1,5 +1,5 @@
 import tasks
-import server/scenarios { CommandResult, HostProcess, read_file, wait }
+import server/scenarios { CommandResult, HostProcess, becomes_true, read_file, wait }
 import ./job
 import ./journal_format
 import ./progress { Progress }
@@ -193,7 +193,9 @@ test "a restart that three people feed at once runs once" with scenarios {
     in_use = failure(1, "another rejoin is using this journal")
     expect results.count(ended => ended.exit_code == 0) == 1
     expect results.count(ended => ended == in_use or ended == out_of_turn()) == 2
-    wait(1s)
+
+    // The simulation may resume the mill late, and it saves its piece just before it falls idle.
+    expect becomes_true(1m, () => mill.stderr().count("the mill is idle") == 2)
     expect read_file("piece") == good_piece and taps(mill) == 1
   })
 }

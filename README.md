@@ -84,7 +84,7 @@ The journal:
 
 ## Where the proofs stop
 
-- They take a job as it was parsed, including the grid in its `metal` lines, and they end at the plan
+- They take a job as it was parsed, with the grid in its `metal` lines, and they end at the plan
   in memory. Reading a job's text, and writing a command or a restart as text, are only tested.
 - An approach begins with `home`, and may change the tool. Both are taken to be safe. The job's own
   moves after the entry point are kept as they were written, and nothing is proved of them.

@@ -66,6 +66,14 @@ pub spec fn ends_near(bytes: [u8], whole_record: [u8]) -> Bool {
   }
 }
 
+// Names the number that `ends_near` asks for, which the prover is slow to find.
+proof fn ends_near_at(bytes: [u8], whole_record: [u8], after: Int) {
+  require 0 <= after <= record_size and after <= bytes.size
+  require bytes[..bytes.size - after].ends_with(whole_record)
+
+  claim ends_near(bytes, whole_record)
+}
+
 // Each record is synced before the next is written, so a crash can only tear the last. Nothing was
 // sent on the strength of a torn one. If more than that is wrong, what was sent can't be known.
 fn last_progress(run_id: Str, records: [u8]) -> Progress? {
@@ -74,8 +82,8 @@ fn last_progress(run_id: Str, records: [u8]) -> Progress? {
   for slot in reverse max(records.size.ceil_div(record_size) - 2, 0)..records.size / record_size {
     bytes = records[slot * record_size..][..record_size]
 
-    // Without this, the prover takes long to find where the record ends.
-    prove records[..records.size - (records.size - (slot + 1) * record_size)].ends_with(bytes)
+    // At most one record has been passed over.
+    proof ends_near_at(records, bytes, records.size - (slot + 1) * record_size)
     if parse_record(run_id, bytes) is some(progress) { return progress }
   }
 

@@ -68,3 +68,20 @@ test "the piece can't be saved over a job" with scenarios {
       == "rejoin: --piece would replace the job\n"
   })
 }
+
+test "the mill keeps its workpiece while the disk is too full to save it" with scenarios {
+  with_mill(process => {
+    scenarios.set_disk_fault(:full)
+    _ = say("first", stock_line + setup + "cut x 6\n")
+    close("first")
+    wait(20s)
+    expect process.exit_code() is none
+    expect process.stderr().contains("the piece wasn't saved: piece: ")
+
+    scenarios.set_disk_fault(:ok)
+    expect say("second", stock_line) == "ready 4\n"
+    close("second")
+    wait(1s)
+    expect read_file("piece") == stock_line + "metal 1 1*5 6*3 3*5\nmetal 2 1*5 6*3 3*5\n"
+  })
+}

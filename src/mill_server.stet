@@ -17,6 +17,9 @@ pub type Speed = Int where 1 <= it <= 1_000_000_000
 pub data Options { buffer_size: BufferSize, speed: Speed, piece_file: Path? }
 
 pub fn serve(take machine: Mill, listener: net.Conn, options: Options) {
+  // The workpiece is only in memory, so a failure that ended the mill would lose it.
+  claim never fails
+
   var serving = machine
   Log.line("the mill is idle")
   while listener.next_client() is :ok(feeder) {

@@ -40,6 +40,9 @@ The spec is a short brief. These were decided without an answer from the owner.
 - The mill serves one feeder at a time, and asks for no password. It's busy until it has run what
   the last feeder left in its buffer. It forgets its settings between feeders, and keeps its
   workpiece and the tool's position for as long as it runs.
+- If the mill can't save its `--piece`, it says so, keeps the workpiece and tries again when it next
+  falls idle. A new mill starts from its job's stock, and saves that over the old piece. To carry on
+  with a saved piece, give it as the job too: `mill PIECE --piece PIECE`.
 - The mill raises an alarm in place of a rapid move that would hit metal, and drops its buffer.
 - The feeder and the mill each give up after waiting 30 s for the other. A mill in a long move says
   that it's working every 10 s.

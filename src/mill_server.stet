@@ -26,7 +26,9 @@ pub fn serve(take machine: Mill, listener: net.Conn, options: Options) {
     serving.reset()
     tasks.cancel_when(() => run_session(edit serving, feeder, options), () => turn_away(listener))
     if options.piece_file is some(path) {
-      io.save(path, "{serving.piece.stock.line()}\n{grid_text.lines(serving.piece)}")
+      io.save(path, "{serving.piece.stock.line()}\n{grid_text.lines(serving.piece)}") catch e {
+        Log.line("the piece wasn't saved: {system.unquoted_line(e.unquoted())}")
+      }
     }
 
     Log.line("the mill is idle")

@@ -241,8 +241,15 @@ fn finish_the_piece(mill: HostProcess) {
     planned = plan(if taps(mill) == 0 { "--out last --redo tap" } else { "--out last --done tap" })
   }
 
-  if planned.stderr.contains("finished") { return }
-  expect feed(if planned.exit_code == 0 { "last" } else { "job" }).exit_code == 0
+  if not planned.stderr.contains("finished") {
+    expect feed(if planned.exit_code == 0 { "last" } else { "job" }).exit_code == 0
+  } else if mill.stderr().contains("the piece wasn't saved") {
+    // Any visitor makes the mill try again.
+    scenarios.connect_to("visitor", 7070)
+    _ = scenarios.write("visitor", "\n", 1s)
+    scenarios.close("visitor")
+  }
+
   wait(1s)
 }
 

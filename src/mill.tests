@@ -1,5 +1,6 @@
 import ./grid_text
 import ./stock { Stock }
+import ./units { millimeters }
 import ./words
 
 fn Mill.run_lines(edit self, lines: Str) -> Duration {
@@ -45,4 +46,18 @@ test "after a reset, the tool is still in the metal, and the settings are gone" 
   expect mill.state == State { tip: Point { x: 6000, y: 2000, z: 3000 } }
   expect mill.run_lines("feed 60") fails Alarm { message: "the first command has to be `home`" }
   expect mill.run_lines("home\ncut x 1") fails Alarm { message: "a move needs a tool" }
+}
+
+// The tool is over a place on an uncut block, and is ready to cut.
+fn mill_over(block: Stock, diameter: Int, x: Int, y: Int) -> Mill {
+  var mill = Mill.new(Grid.uncut(block))
+  _ = mill.run_lines("home\ntool 1 diameter {millimeters(diameter)}\nspindle 900\nfeed 60")
+  _ = mill.run_lines("rapid x {millimeters(x)} y {millimeters(y)}")
+  mill
+}
+
+test "a rapid move may go down beside a stock whose last cells hang over its edge" {
+  block = Stock { width: 10_100, depth: 10_000, top: 5000, cell: 1000, clearance: 5000 }
+  var mill = mill_over(block, 4000, 12_300, 4500)
+  expect mill.run_lines("rapid z 1") succeeds
 }

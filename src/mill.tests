@@ -61,3 +61,48 @@ test "a rapid move may go down beside a stock whose last cells hang over its edg
   var mill = mill_over(block, 4000, 12_300, 4500)
   expect mill.run_lines("rapid z 1") succeeds
 }
+
+// These are in tenths of a millimeter.
+type Length = Int where 1 <= it <= 40
+type Position = Int where -20 <= it <= 60
+
+test "whatever the cells' size, the mill finds metal in the block, and none outside it" (
+  size: (Length, Length, Length),
+  diameter: Length,
+  place: (Position, Position),
+) {
+  (width, depth, cell) = size
+  (x, y) = place
+  block = Stock {
+    width: width * 100,
+    depth: depth * 100,
+    top: 5000,
+    cell: cell * 100,
+    clearance: 5000,
+  }
+
+  var careless = mill_over(block, diameter * 100, x * 100, y * 100), careful = copy careless
+  _ = careful.run_lines("cut z 1")
+
+  // The tool misses the nearest point of the block.
+  if not is_within(diameter, x - x.clamp(0, width), y - y.clamp(0, depth)) {
+    expect careless.run_lines("rapid z 1") succeeds
+    expect careful.piece == Grid.uncut(block)
+  }
+
+  for front in 0..depth by cell {
+    for left in 0..width by cell {
+      // The tool covers the furthest corner of the metal in this cell.
+      across = max(x - left, min(left + cell, width) - x)
+      along = max(y - front, min(front + cell, depth) - y)
+      if is_within(diameter, across, along) {
+        expect careless.run_lines("rapid z 1") fails Alarm { .. }
+        expect careful.piece.heights[front / cell][left / cell] == 1000
+      }
+    }
+  }
+}
+
+fn is_within(diameter: Int, across: Int, along: Int) -> Bool {
+  4 * (across * across + along * along) <= diameter * diameter
+}

@@ -102,9 +102,9 @@ fn Mill.hits_metal(self, move: Sweep) -> Bool {
 
 // Returns the lowest that the cutter gets while it's over the middle of a cell, if it ever is.
 fn Mill.lowest_pass(self, move: Sweep, radius: F64, row: Int, column: Int) -> F64? {
-  cell = F64(@piece.stock.cell)
-  x = (F64(column) + 0.5) * cell - F64(move.from.x)
-  y = (F64(row) + 0.5) * cell - F64(move.from.y)
+  block = @piece.stock
+  x = middle(column, block.cell, block.width) - F64(move.from.x)
+  y = middle(row, block.cell, block.depth) - F64(move.from.y)
   (east, north) = (F64(move.to.x - move.from.x), F64(move.to.y - move.from.y))
   length = (east * east + north * north).sqrt()
   if length == 0.0 {
@@ -120,4 +120,9 @@ fn Mill.lowest_pass(self, move: Sweep, radius: F64, row: Int, column: Int) -> F6
   if enters > leaves { return none }
   slope = F64(move.to.z - move.from.z) / length
   F64(move.from.z) + min(slope * enters, slope * leaves)
+}
+
+// The last cell may hang over the stock's edge, and that part of it holds no metal.
+fn middle(index: Int, cell: Int, edge: Int) -> F64 {
+  F64(index * cell + min((index + 1) * cell, edge)) / 2.0
 }

@@ -60,6 +60,15 @@ test "a job that the mill won't take leaves no run in the journal" with scenario
   })
 }
 
+test "a saved piece that's fed by mistake doesn't use up the journal" with scenarios {
+  with_shop(1, _ => {
+    desk().write_file("piece", "stock 20 10 5 cell 1 clearance 5\nmetal 0 20*3\n")
+    refusal = failure(1, "line 1: the first command has to be `home`")
+    expect feed("piece") == refusal and desk().run_command("check piece") == refusal
+    expect feed("job").exit_code == 0
+  })
+}
+
 test "the feeder stops when the mill dies or the disk fills" with scenarios {
   with_shop(1, mill => {
     feeding = start_feeding("job")

@@ -100,6 +100,11 @@ fn feed(path: Path, mill: settings.Peer, folder: Path) -> Exit {
       and number == following
   }
 
+  // Every run begins by sending the tool home, so none can finish without the mill doing anything.
+  claim before journal.Journal.begin_run(_, _, text) {
+    job.parse(text) returns next and next.program.commands.first() is some(:home)
+  }
+
   // The job that's fed is the one that the journal has a copy of.
   claim before feeder.feed(program, _, _, _) {
     last journal.Journal.begin_run(_, _, text) returned _

@@ -65,6 +65,11 @@ fn Job.add_line(edit self, line: [Str], number: Int) {
   }
 }
 
+// A saved piece parses as a job, so that a mill can be loaded with it, but it has nothing to run.
+pub fn Job.check_runnable(self) {
+  if @program.commands.is_empty() { fail BadJob { line: 1, message: Refusal.not_homed.message } }
+}
+
 pub fn Job.tally(self, confirmed: Size) -> Text {
   "{confirmed.with_commas()} of {@program.size().with_noun("command", "commands")} confirmed"
 }

@@ -88,6 +88,7 @@ table Exit        | code: u8 {
 
 fn check(path: Path) {
   checked = job.parse(io.read_text(path))
+  checked.check_runnable()
   Console.print(checked.program.size().with_noun("command", "commands"))
 }
 
@@ -119,6 +120,7 @@ fn feed(path: Path, mill: settings.Peer, folder: Path) -> Exit {
 
   text = io.read_text(path)
   fed = job.parse(text)
+  fed.check_runnable()
   io.make_folders(folder)
   locked = journal.lock(folder)
   number = journal.next_run_number(locked.ended_run(), fed)

@@ -12,6 +12,7 @@ pub type Program {
   pub readonly states: List<State>,
 }
   claim @states.size == @commands.size + 1
+  claim @commands.is_empty() or @commands[0] is :home
   claim @states[0] == State { tip: @stock.home() }
   claim every i in 0..@commands.size { leads_to(@states[i], @commands[i], @stock, @states[i + 1]) }
   claim every at in @states { at.tool is not none or at.tip == @stock.home() }

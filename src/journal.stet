@@ -104,6 +104,7 @@ fn run_number(name: Str) -> Size? {
 // Returns the number of the run that would feed this job. Feeding the first job again, or an old
 // restart, could repeat an operation or crash into metal, so each job has to follow the last run.
 pub fn next_run_number(latest: Run?, next: Job) -> Size {
+  claim never panics
   claim succeeds == (next.continues == latest?.id)
   claim if succeeds and latest is some(run) { result > run.number }
 

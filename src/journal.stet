@@ -105,11 +105,12 @@ fn run_number(name: Str) -> Size? {
 // restart, could repeat an operation or crash into metal, so each job has to follow the last run.
 pub fn next_run_number(latest: Run?, next: Job) -> Size {
   claim never panics
-  claim succeeds == (next.continues == latest?.id)
+  claim succeeds == (next.continues == latest?.id and latest?.number != Size.largest())
   claim if succeeds and latest is some(run) { result > run.number }
 
   if next.continues != latest?.id { fail Problem.out_of_turn }
-  (latest?.number else 0) + 1
+  number = latest?.number else 0
+  Size.of(number + 1) else fail Problem.damaged(number, "its number is too high")
 }
 
 // Adds records to one run's file.

@@ -157,7 +157,7 @@ test "the latest run has the highest number, and other files are ignored" with s
 
 test "a run whose number has no next one is refused" with scenarios {
   with_shop(1, _ => {
-    name = "{1 << 56}.journal"
+    name = "{Size.largest()}.journal"
     desk().write_file("part/{name}", journal_format.beginning("a1", sample_job))
     expect plan("--out rest").exit_code == 0
     expect feed("rest") == failure(1, "{name} can't be trusted: its number is too high")

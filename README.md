@@ -56,8 +56,9 @@ The plan, from a run that has been read into memory:
 - In the grid that a restart is planned on, a cell is only lower than at the job's start if one
   confirmed cut passed over the whole of it, at least that low.
 - Each `rapid` of an approach stays above every cell that the tool could touch. So it meets no point
-  that was metal at the job's start, unless a confirmed cut has been through that point. A cut in an
-  approach only goes straight down to the entry point.
+  that was metal at the job's start, unless a confirmed cut has been through that point.
+- An approach only moves sideways at the safe height or above, and only changes the tool at home. A
+  cut in it only goes straight down to the entry point, with that point's tool and settings.
 - An approach ends with exactly the tool, offsets, settings and position that the job had there.
 - Each command changes those as the table above says, and changes nothing else.
 - The entry point is never inside an unrepeatable operation, and never before one that was sent,
@@ -86,8 +87,8 @@ The journal:
 
 - They take a job as it was parsed, with the grid in its `metal` lines, and they end at the plan
   in memory. Reading a job's text, and writing a command or a restart as text, are only tested.
-- An approach begins with `home`, and may change the tool. Both are taken to be safe. The job's own
-  moves after the entry point are kept as they were written, and nothing is proved of them.
+- An approach begins with its only `home`, which is taken to be safe, as is a tool change there. The
+  job's own moves after the entry point are kept as they were written, and nothing is proved of them.
 - Of the disk and the network, they cover which calls are made, with what and in what order. What
   survives a crash, and how replies are split into lines, are only tested.
 

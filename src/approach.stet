@@ -40,21 +40,26 @@ pub fn build(metal: Grid, goal: State) -> Program {
   approach
 }
 
-// A rapid move stays above all the metal that may be near it, and a cut only goes straight down to
-// the goal.
+// A rapid move stays above all the metal that may be near it, and only goes sideways at the safe
+// height, where there are no clamps. A cut only goes straight down to the goal, with the goal's
+// tool and settings. The tool is only changed at home.
 pub spec fn is_harmless(approach: Program, index: Int, metal: Grid, goal: State) -> Bool {
   0 <= index < approach.commands.size and match approach.commands[index] {
     :rapid(_) => approach.sweep(index) is some(move)
       and metal.is_clear_above(move.bounds(), move.lowest_z() - 1)
+      and (is_vertical(move) or move.lowest_z() >= metal.stock.top + metal.stock.clearance)
     :cut(_) => approach.sweep(index) is some(move)
-      and move.to == goal.tip
-      and move.from.x == move.to.x
-      and move.from.y == move.to.y
+      and approach.states[index + 1] == goal
+      and is_vertical(move)
       and move.from.z > move.to.z
+    :home => index == 0
+    :tool(_) => approach.states[index].tip == metal.stock.home()
     :unrepeatable(_) | :end => false
-    :home | :tool(_) | :offset(_) | :length(_) | :spindle(_) | :feed(_) | :coolant(_) => true
+    :offset(_) | :length(_) | :spindle(_) | :feed(_) | :coolant(_) => true
   }
 }
+
+spec fn is_vertical(move: Sweep) -> Bool { move.from.x == move.to.x and move.from.y == move.to.y }
 
 pub proof fn rapid_misses_metal(
   approach: Program,

@@ -211,6 +211,8 @@ fn question_for_machinist(last: journal.Run, operation: Operation) -> Text {
 }
 
 fn simulate_mill(path: Path, options: MillOptions) -> Exit {
+  claim before mill_server.serve(_, _, given) { given.piece_file == options.piece?.path() }
+
   loaded = job.parse(io.read_text(path))
 
   // A saved piece has no commands, and the mill may carry on in the same file.

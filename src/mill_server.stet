@@ -20,6 +20,9 @@ pub fn serve(take machine: Mill, listener: net.Conn, options: Options) {
   // The workpiece is only in memory, so a failure that ended the mill would lose it.
   claim never fails
 
+  claim never uses files except [io.save]
+  claim before io.save(path, _, _) { options.piece_file == some(path) }
+
   var serving = machine
   Log.line("the mill is idle")
   while listener.next_client() is :ok(feeder) {

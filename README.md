@@ -73,6 +73,8 @@ Feeding:
   The start of an unrepeatable operation is recorded twice.
 - A run sends its job's commands in order, and sends none twice and skips none. That job is the one
   that the journal has a copy of. `feed` only reports it finished if all of it was confirmed.
+- The rule for what to send next gives a feeder that's stopping only the rest of an unrepeatable
+  operation. That a signal makes it stop is only tested.
 - The journal only counts a command as confirmed once a `done` reply for it has been read. The
   simulated mill only gives that reply for a command that it has run without an alarm.
 

@@ -26,6 +26,11 @@ pub fn Progress.send_limit(self, job: Program, buffer_size: Size, is_stopping: B
     (result > @sent) == (not is_stopping or job.states[@sent].in_operation)
   }
 
+  // A feeder that's stopping begins no new work, however full the buffer is.
+  claim if is_stopping {
+    every index in @sent..result { job.states[index].in_operation }
+  }
+
   var limit = @sent
   while limit < job.size() and limit - @confirmed < buffer_size {
     if job.commands[limit] is :unrepeatable(_) and limit > @confirmed { break }

@@ -66,7 +66,7 @@ The plan, from a run that has been read into memory:
 - The entry point skips no unconfirmed command, except in an operation that the machinist says is
   done.
 - Working out a plan always ends, and never panics. With no verdict, it fails just when an operation
-  is in doubt.
+  is in doubt. With one, it succeeds just when the verdict names that operation.
 
 Feeding:
 - Commands are sent only after a record that counts them has been added to the journal and synced.
@@ -103,8 +103,7 @@ The journal:
 - That a run's last whole record is the one that's read, the checksums, and the journal's lock. The
   real program runs through simulated kills, power cuts, full disks and network faults, with feeders
   that race each other, a mill that talks nonsense, and a dozen restarts of one piece.
-- That a verdict with the right name is accepted, that cuts do lower the grid, and how far a restart
-  backs up.
+- That cuts do lower the grid, and how far a restart backs up.
 - `status`, signals, and how the simulated mill cuts, crashes and keeps time.
 - The scripts in test/ kill the built program, on the example and on large jobs. Planning a restart
   of a million moves took about 8 s and 190 MB.

@@ -54,6 +54,11 @@ pub fn choose(job: Program, progress: Progress, verdict: Verdict?) -> Size {
   // The machinist is needed just when an operation is in doubt.
   claim if verdict is none { fails == is_in_doubt(job, progress) }
 
+  // A verdict is accepted just when it names that operation.
+  claim if verdict is some(:done(name) | :redo(name)) {
+    succeeds == (operation_in_doubt(job, progress) is some(operation) and operation.name == name)
+  }
+
   claim if succeeds {
     result <= job.commands.size and can_enter(job, job.states[result])
   }

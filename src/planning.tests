@@ -187,6 +187,23 @@ test "a restart of one workpiece can't be fed to another" with scenarios {
   })
 }
 
+test "a restart that was planned from an old copy of the journal can't tap again" with scenarios {
+  with_shop(1, mill => {
+    _ = start_feeding("job")
+    wait_for_command(mill, "cut x 8")
+    desk().write_file("backup/1.journal", desk().read_file("part/1.journal") else "")
+    wait_for_command(mill, each("unrepeatable tap", "end"))
+    desk().power_loss()
+    wait(1m)
+
+    expect desk().run_command("plan --journal backup --out rest").exit_code == 0
+    refused = feed("rest")
+    expect taps(mill) == 1
+    expect refused
+      == failure(1, "the run got further than this restart knows, so plan again from this journal")
+  })
+}
+
 test "a restart that three people feed at once runs once" with scenarios {
   with_shop(20, mill => {
     desk().write_file("part/1.journal", journal_format.beginning("a1", sample_job))

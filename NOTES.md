@@ -27,7 +27,8 @@ The spec is a short brief. These were decided without an answer from the owner.
 - The start of an unrepeatable operation is only sent once all before it is confirmed, so the mill
   pauses briefly there.
 - A journal takes a job without `continues` only as its first run, and after that only a restart of
-  its latest run. A job that the mill refuses at the start leaves no run.
+  its latest run. A `continues` line with no counts stands for counts of 0. A job that the mill
+  refuses at the start leaves no run.
 - The latest run is the highest number that's followed by `.journal`, and other files in the folder
   are ignored. If that run is damaged, the journal is refused, and an earlier run is never used.
 - A second SIGTERM or SIGHUP doesn't hurry a feeder that's stopping.

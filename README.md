@@ -48,7 +48,8 @@ three decimals. A job begins with its `stock` line, and its first command is `ho
 | `rapid x 9 y 0 z 2` | A fast, straight move. An axis that's left out stays where it is |
 | `cut z -4` | A straight move at the feed rate, which removes metal |
 | `unrepeatable NAME` … `end` | Commands that mustn't run twice. They begin and end above the stock |
-| `continues ID`, `metal ROW COUNT*HEIGHT …` | Written by `plan`: the run that a restart follows, and its grid |
+| `continues ID sent 48 confirmed 40` | Written by `plan`: the run that a restart follows, and how far that had got |
+| `metal ROW COUNT*HEIGHT …` | Written by `plan`: a row of the grid that the job starts from |
 
 ## What's proved
 
@@ -80,7 +81,8 @@ Feeding:
 
 The journal:
 - `plan` and `feed` act on the run with the highest number in the folder, and `feed` only begins a
-  run for a job that continues that one, or for a first job if there's none.
+  run for a job that continues that one, or for a first job if there's none. It refuses a restart
+  whose `continues` line counts fewer commands sent or confirmed than the journal does.
 - The progress that's read from a run's file is that of a whole record, with at most one record's
   worth of bytes after it.
 - No file is removed or replaced, apart from the simulated mill's `--piece`.

@@ -3,6 +3,7 @@ import ./command
 import ./grid { Grid }
 import ./grid_text
 import ./program { Program }
+import ./progress { Progress }
 import ./state { Refusal }
 import ./stock { Stock }
 import ./sweep
@@ -11,9 +12,10 @@ import ./words { Mistake }
 
 pub type Job {
   pub readonly program: Program,
-  pub readonly lines: List<Int>,         // the number of each command's line in the file
-  pub readonly metal: Grid,              // what's there before the first command
-  pub readonly continues: Text? = none,  // the id of the run that it's a restart of
+  pub readonly lines: List<Int>,                    // the number of each command's line in the file
+  pub readonly metal: Grid,                         // what's there before the first command
+  pub readonly continues: Text? = none,             // the id of the run that it's a restart of
+  pub readonly planned_at: Progress = Progress {},  // how far its plan knew that run to have got
 }
   claim @metal.stock == @program.stock
   claim @lines.size == @program.commands.size
@@ -56,6 +58,13 @@ fn Job.new(block: Stock) -> Job {
 
 fn Job.add_line(edit self, line: [Str], number: Int) {
   match line {
+    ["continues", run_id, "sent", sent_word, "confirmed", confirmed_word] if @continues is none => {
+      sent = words.whole_number(sent_word, 0, Size.largest())
+      @planned_at = Progress { sent, confirmed: words.whole_number(confirmed_word, 0, sent) }
+      @continues = run_id
+    }
+
+    // Journals on the owner's disk hold restarts that have no counts.
     ["continues", run_id] if @continues is none => @continues = run_id
     ["metal", ..] => grid_text.read_line(edit @metal, line[1..])
     else => {

@@ -107,6 +107,15 @@ test "a job continues at most one run" {
   expect complaint(header + "continues a1\ncontinues b2") == "3: `continues b2` isn't a command"
 }
 
+test "a restart says how far its run had got, or else is taken to know nothing of it" {
+  counted = header + "continues a1 sent 9 confirmed 4\n"
+  expect parse(counted).planned_at == Progress { sent: 9, confirmed: 4 }
+  expect parse(header + "continues a1").planned_at == Progress { sent: 0, confirmed: 0 }
+  expect complaint(header + "continues a1 sent 3 confirmed 4")
+    == "2: `4` should be a whole number from 0 to 3"
+  expect complaint(counted + "continues b2 sent 0 confirmed 0").ends_with("isn't a command")
+}
+
 test "a row of metal has to fit the stock" {
   expect complaint(header + "metal") == "2: expected `metal ROW COUNT*HEIGHT ...`"
   expect complaint(header + "metal 10 20*1") == "2: `10` should be a whole number from 0 to 9"

@@ -18,7 +18,7 @@ spec fn Run.is_saved_as(self, bytes: [u8]) -> Bool {
   @id == contents.run_id and @progress == contents.progress and @job == fed
 }
 
-pub type Problem = in_use | empty | out_of_turn | damaged(run: Size, reason: Text)
+pub type Problem = in_use | empty | out_of_turn | stale | damaged(run: Size, reason: Text)
 
 pub fn Problem.message(self) -> Text {
   match self {
@@ -26,6 +26,7 @@ pub fn Problem.message(self) -> Text {
     :empty => "this journal has no run"
     :out_of_turn =>
       "only a restart of this journal's latest run can be fed. A new workpiece needs a new journal"
+    :stale => "the run got further than this restart knows, so plan again from this journal"
     :damaged(run, reason) => "{run}.journal can't be trusted: {reason}"
   }
 }
@@ -105,12 +106,22 @@ fn run_number(name: Str) -> Size? {
 // restart, could repeat an operation or crash into metal, so each job has to follow the last run.
 pub fn next_run_number(latest: Run?, next: Job) -> Size {
   claim never panics
-  claim succeeds == (next.continues == latest?.id and latest?.number != Size.largest())
+  claim succeeds == match latest {
+    none => next.continues is none
+    some(run) => next.continues == run.id
+      and next.planned_at.sent >= run.progress.sent
+      and next.planned_at.confirmed >= run.progress.confirmed
+      and run.number < Size.largest()
+  }
+
   claim if succeeds and latest is some(run) { result > run.number }
 
   if next.continues != latest?.id { fail Problem.out_of_turn }
-  number = latest?.number else 0
-  Size.of(number + 1) else fail Problem.damaged(number, "its number is too high")
+  run = latest else return 1
+
+  // It may have been planned from a copy of the journal that was taken before the run ended.
+  if next.planned_at.is_behind(run.progress) { fail Problem.stale }
+  Size.of(run.number + 1) else fail Problem.damaged(run.number, "its number is too high")
 }
 
 // Adds records to one run's file.

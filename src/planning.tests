@@ -150,7 +150,8 @@ test "the latest run has the highest number, and other files are ignored" with s
     for run in [1, 9, 10, 99, 100, 256, 1000] {
       desk().write_file("part/{run}.journal", journal_format.beginning("id{run}", sample_job))
       expect plan("--out after-{run}").exit_code == 0
-      expect desk().read_file("after-{run}") is some(rest) and rest.contains("continues id{run}\n")
+      expect desk().read_file("after-{run}") is some(rest)
+        and rest.contains("continues id{run} sent 0 confirmed 0\n")
     }
   })
 }

@@ -5,6 +5,10 @@ import ./program { Program }
 // in full, in part or not at all.
 pub data Progress { sent: Size = 0, confirmed: Size = 0 } where confirmed <= sent
 
+pub fn Progress.is_behind(self, other: Progress) -> Bool {
+  @sent < other.sent or @confirmed < other.confirmed
+}
+
 // An unrepeatable operation is only sent once all that's before it has been confirmed. So it's in
 // doubt for as short a time as it can be, and no two are ever in doubt together.
 pub fn Progress.is_possible_for(self, job: Program) -> Bool {

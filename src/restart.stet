@@ -88,7 +88,8 @@ pub fn Restart.place(self, run: Run) -> Text {
 }
 
 pub fn Restart.job_text(self, run: Run) -> Text {
-  var text = "{@metal.stock.line()}\ncontinues {run.id}\n\n# The approach.\n"
+  counts = "sent {run.progress.sent} confirmed {run.progress.confirmed}"
+  var text = "{@metal.stock.line()}\ncontinues {run.id} {counts}\n\n# The approach.\n"
   for next in @approach.commands { text.add("{next.line()}\n") }
 
   text.add("\n# The job of run {run.number}, from {@place(run)}.\n")

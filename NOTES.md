@@ -5,11 +5,25 @@ The spec is a short brief. These were decided without an answer from the owner.
 - **Does the machinist's word count as metal removed?** No. If the machinist says that an
   unrepeatable operation is done, the restart leaves it out, but the grid still holds whatever its
   unconfirmed cuts would have removed. The job's own later moves are kept as they were written, so
-  "done" has to mean that the operation really is finished, by the mill or by hand.
+  "done" has to mean that the operation really is finished, by the mill or by hand. The
+  alternative is to turn any later rapid move through such a cell into a cut.
 - **What is a suitable entry point?** The latest confirmed place where the tool was above the
   stock, or where it was turning and had at least one tool diameter of confirmed cutting ahead.
 - **What about an unrepeatable operation that's known to be half done?** It goes to the machinist
   too, since it can neither be repeated nor be entered in the middle.
+- **Does a verdict also mean that the tool is free?** Yes. A restart begins with `home`, which would
+  pull a tap out of its thread if it were still there. The alternative is a mill that won't go home
+  from inside an operation until it's told that the tool has been freed.
+- **May a restart be edited?** Yes, which is how a move that raised an alarm gets mended. So `feed`
+  can't tell that one was cut short in copying, and calls it finished. Any job's `metal` lines are
+  trusted too, and wrong ones can send an approach into metal. The alternative is a checksum on what
+  `plan` writes, with an option to override it.
+- **May a journal be copied?** Only once its run has ended, and then only the copy may be used. An
+  old or partial copy looks like a run that stopped early, so a restart that's both planned from it
+  and fed to it can repeat an operation. The alternative is a mill that remembers its last run.
+- **How exact must the simulated mill be?** It only looks at the middle of each cell's metal. So it
+  misses a crash that falls between those points, as a whole tool can if it's under 1.5 cells wide.
+  The approach doesn't rely on this. The alternative is to refuse such a tool.
 
 ## What must always hold
 1. A command that was sent but not confirmed never counts as metal removed.
@@ -31,6 +45,7 @@ The spec is a short brief. These were decided without an answer from the owner.
   refuses at the start leaves no run.
 - The latest run is the highest number that's followed by `.journal`, and other files in the folder
   are ignored. If that run is damaged, the journal is refused, and an earlier run is never used.
+- A reply that can't be read ends the run, and any replies that arrived with it don't count.
 - A second SIGTERM or SIGHUP doesn't hurry a feeder that's stopping.
 - A torn or damaged last record is ignored. If more of the journal's end is unreadable, or its copy
   of the job is damaged, the journal is refused.

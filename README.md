@@ -25,7 +25,8 @@ Build it with `stet build`, which writes tmp/main. Then start a mill, and kill i
 - Ctrl-C, SIGTERM or SIGHUP stops `feed` once the mill has finished its buffer, and any unrepeatable
   operation that has begun. Another Ctrl-C quits at once. Neither is an emergency stop.
 - `rejoin check JOB` finds the mistakes that `feed` would refuse a job for. It doesn't look for
-  crashes in the job's own moves. The mill stops at those with an alarm.
+  crashes in the job's own moves. The mill stops at those with an alarm, if its grid is fine enough
+  to show them.
 
 It exits with 1 for a failure, 2 for a wrong command line, 3 if a run was cut short and needs a
 restart, and 4 if the machinist has to decide.
@@ -92,7 +93,7 @@ The journal:
 - They take a job as it was parsed, with the grid in its `metal` lines, and they end at the plan
   in memory. Reading a job's text, and writing a command or a restart as text, are only tested.
 - An approach begins with its only `home`, which is taken to be safe, as is a tool change there. The
-  job's own moves after the entry point are kept as they were written, and nothing is proved of them.
+  job's own moves after the entry point are kept as written, and nothing is proved of them.
 - Of the disk and the network, they cover which calls are made, with what and in what order. What
   survives a crash, and how replies are split into lines, are only tested.
 

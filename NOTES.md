@@ -1,29 +1,7 @@
 # Notes
 
 ## Open questions
-The spec is a short brief. These were decided without an answer from the owner.
-- **Does the machinist's word count as metal removed?** No. If the machinist says that an
-  unrepeatable operation is done, the restart leaves it out, but the grid still holds whatever its
-  unconfirmed cuts would have removed. The job's own later moves are kept as they were written, so
-  "done" has to mean that the operation really is finished, by the mill or by hand. The
-  alternative is to turn any later rapid move through such a cell into a cut.
-- **What is a suitable entry point?** The latest confirmed place where the tool was above the
-  stock, or where it was turning and had at least one tool diameter of confirmed cutting ahead.
-- **What about an unrepeatable operation that's known to be half done?** It goes to the machinist
-  too, since it can neither be repeated nor be entered in the middle.
-- **Does a verdict also mean that the tool is free?** Yes. A restart begins with `home`, which would
-  pull a tap out of its thread if it were still there. The alternative is a mill that won't go home
-  from inside an operation until it's told that the tool has been freed.
-- **May a restart be edited?** Yes, which is how a move that raised an alarm gets mended. So `feed`
-  can't tell that one was cut short in copying, and calls it finished. Any job's `metal` lines are
-  trusted too, and wrong ones can send an approach into metal. The alternative is a checksum on what
-  `plan` writes, with an option to override it.
-- **May a journal be copied?** Only once its run has ended, and then only the copy may be used. An
-  old or partial copy looks like a run that stopped early, so a restart that's both planned from it
-  and fed to it can repeat an operation. The alternative is a mill that remembers its last run.
-- **How exact must the simulated mill be?** It only looks at the middle of each cell's metal. So it
-  misses a crash that falls between those points, as a whole tool can if it's under 1.5 cells wide.
-  The approach doesn't rely on this. The alternative is to refuse such a tool.
+None.
 
 ## What must always hold
 1. A command that was sent but not confirmed never counts as metal removed.
@@ -35,6 +13,21 @@ The spec is a short brief. These were decided without an answer from the owner.
 6. A restart leaves out no unconfirmed work, so the part comes out as if nothing had happened.
 
 ## Other rules
+- `--done` doesn't lower the grid. The restart leaves the operation out, but the grid still holds
+  whatever its unconfirmed cuts would have removed. The job's own later moves are kept as they were
+  written, so "done" has to mean that the operation really is finished, by the mill or by hand.
+- A restart backs up over one tool diameter of confirmed cutting. It enters at the latest confirmed
+  place where the tool was above the stock, or was turning and had at least that much ahead.
+- An unrepeatable operation that's known to be half done goes to the machinist too, since it can
+  neither be repeated nor be entered in the middle.
+- A verdict also means that the tool is free. A restart begins with `home`, which would pull a tap
+  out of its thread if it were still there.
+- A restart may be edited, which is how a move that raised an alarm gets mended. Any job's `metal`
+  lines are trusted.
+- A journal may only be copied once its run has ended, and then only the copy may be used.
+- The simulated mill only looks at the middle of each cell's metal. So it may miss a crash that
+  falls between those points, as a whole tool can if it's under 1.5 cells wide. The approach doesn't
+  rely on this.
 - A cell that a cut only partly covers keeps its height. So beside a wall, or in a slot, the
   approach feeds down from above the wall. It stops its rapid move 1 mm above the highest cell in
   the square around the tool.

@@ -31,6 +31,14 @@ Build it with `stet build`, which writes tmp/main. Then start a mill, and kill i
 It exits with 1 for a failure, 2 for a wrong command line, 3 if a run was cut short and needs a
 restart, and 4 if the machinist has to decide.
 
+## What it can't protect you from
+
+- **An old copy of a journal.** Only copy a journal once its run has ended, and then use only the
+  copy. An old or partial one looks like a run that stopped early, so a restart that's both planned
+  from it and fed to it can repeat an unrepeatable operation without asking.
+- **A wrong edit.** You may edit a restart, and your edits are trusted. So are any job's `metal`
+  lines, and wrong ones can send an approach into metal.
+
 ## The job language
 
 There's one command on each line, and `#` starts a comment. Lengths are millimeters, with up to

@@ -1,0 +1,93 @@
+// A slot is interrupted, and its restart reaches the feeder as a copy, an edit or an older build's.
+import server/scenarios { CommandResult, HostProcess, start_command, wait }
+import ./main
+import ./shop { desk, feed, plan }
+
+const first_run = """
+  rejoin-journal 1 run 00000000000000a1 job 149 575c8bcf
+  stock 40 20 10 cell 1 clearance 5
+  home
+  tool 1 diameter 4
+  spindle 8000
+  feed 200
+  rapid x 5 y 5 z 12
+  cut z 8
+  cut x 35
+  cut y 15
+  cut x 15
+  rapid z 12
+  home
+
+  sent 0000000000 confirmed 0000000000 67fdf4ae
+  sent 0000000011 confirmed 0000000008 e57df288
+
+  """
+
+// The first run's restart, as an older build saved it.
+const older_restart = """
+  stock 40 20 10 cell 1 clearance 5
+  continues 00000000000000a1 sent 11 confirmed 8
+
+  # The approach.
+  home
+  tool 1 diameter 4
+  offset x 0 y 0 z 0
+  length 0
+  feed 200
+  spindle 8000
+  coolant off
+  rapid x 35 y 5
+  rapid z 11
+  cut z 8
+
+  # The job of run 1, from line 9.
+  cut y 15
+  cut x 15
+  rapid z 12
+  home
+
+  # The metal that may be there when this job starts.
+  metal 4 4*10 32*8 4*10
+  metal 5 4*10 32*8 4*10
+  metal 6 34*10 2*8 4*10
+  metal 7 34*10 2*8 4*10
+  metal 8 34*10 2*8 4*10
+  metal 9 34*10 2*8 4*10
+  metal 10 34*10 2*8 4*10
+  metal 11 34*10 2*8 4*10
+  metal 12 34*10 2*8 4*10
+  metal 13 34*10 2*8 4*10
+  metal 14 34*10 2*8 4*10
+  metal 15 34*10 2*8 4*10
+
+  """
+
+const second_run = """
+  rejoin-journal 1 run 00000000000000b2 job 620 357994af
+  {older_restart}
+  sent 0000000000 confirmed 0000000000 7074cba9
+  sent 0000000014 confirmed 0000000012 40b3e210
+
+  """
+
+// The mill is loaded from the older restart, so it has the metal that the first run left.
+fn with_interrupted_slot(scene: fn(HostProcess)) {
+  scenarios.run(main.main, autostart: false, files: [("slot", older_restart)], () => {
+    mill = start_command("mill slot --listen 0.0.0.0:7070 --speed 20 --piece piece")
+    desk().write_file("part/1.journal", first_run)
+    wait(1s)
+    scene(mill)
+  })
+}
+
+test "a journal that holds an older restart works with status, plan and feed" with scenarios {
+  with_interrupted_slot(_ => {
+    desk().write_file("part/2.journal", second_run)
+    expect desk()
+      .run_command("status --journal part").stdout
+      .starts_with("run 2: 12 of 14 commands confirmed\nsent but not confirmed: lines 19 to 20\n")
+    expect plan("--out rest")
+      == CommandResult { stdout: "saved a job that continues run 2 from line 18\n" }
+    expect feed("rest") == CommandResult { stdout: "finished: 13 of 13 commands confirmed\n" }
+  })
+}

@@ -91,3 +91,17 @@ test "a journal that holds an older restart works with status, plan and feed" wi
     expect feed("rest") == CommandResult { stdout: "finished: 13 of 13 commands confirmed\n" }
   })
 }
+
+test "a copy that ends in the middle of a number doesn't spoil the part" with scenarios {
+  with_interrupted_slot(mill => {
+    expect plan("--out rest").exit_code == 0
+    whole = desk().read_file("rest") else ""
+    desk().write_file("copy", "{whole.cut_text("cut x 15").0}cut x 1")
+
+    refused = feed("copy")
+    expect mill.stdout() == ""
+    expect refused.exit_code == 1 and refused.stdout == "" and refused.stderr.contains("cut short")
+    expect desk().run_command("check copy") == refused
+    expect feed("rest") == CommandResult { stdout: "finished: 14 of 14 commands confirmed\n" }
+  })
+}

@@ -105,3 +105,24 @@ test "a copy that ends in the middle of a number doesn't spoil the part" with sc
     expect feed("rest") == CommandResult { stdout: "finished: 14 of 14 commands confirmed\n" }
   })
 }
+
+test "wherever a copy ends, the mill gets none of it and the journal gains no run" with scenarios {
+  with_interrupted_slot(mill => {
+    expect plan("--out rest").exit_code == 0
+    whole = desk().read_file("rest") else ""
+    for size in 0..whole.size - 1 {
+      desk().write_file("copy", whole[..size])
+      refused = feed("copy")
+      expect refused.exit_code == 1 and refused.stdout == ""
+      expect desk().run_command("check copy") == refused
+    }
+
+    // The mill says that it's idle as it starts, and then after each visitor.
+    wait(1m)
+    expect mill.stdout() == "" and mill.stderr() == "the mill is idle\n"
+    expect desk().read_file("part/2.journal") is none
+
+    desk().write_file("copy", whole.trim_suffix("\n"))
+    expect feed("copy") == CommandResult { stdout: "finished: 14 of 14 commands confirmed\n" }
+  })
+}

@@ -22,6 +22,23 @@ pub type Job {
 
 pub data BadJob { line: Int, message: Text }
 
+// If any of the file's lines makes it a restart, its last line shows that its end wasn't lost.
+pub spec fn is_whole(text: Str) -> Bool {
+  if has_continues(text.lines()) { ends_with_complete(text.lines()) } else { true }
+}
+
+spec fn has_continues(lines: [Str]) -> Bool {
+  any line in lines { words.split(line) is ["continues", ..] }
+}
+
+// Only blank lines and comments come after the `complete` line.
+spec fn ends_with_complete(lines: [Str]) -> Bool {
+  any index in 0..lines.size {
+    words.split(lines[index]) is ["complete"]
+      and every later in index + 1..lines.size { words.split(lines[later]).is_empty() }
+  }
+}
+
 pub fn parse(text: Str) -> Job {
   claim if succeeds { not result.program.last_state().in_operation }
 

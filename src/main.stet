@@ -87,6 +87,8 @@ table Exit        | code: u8 {
 }
 
 fn check(path: Path) {
+  claim if succeeds { last io.read_text returned text and job.is_whole(text) }
+
   checked = job.parse(io.read_text(path))
   checked.check_runnable()
   Console.print(checked.program.size().with_noun("command", "commands"))
@@ -105,6 +107,10 @@ fn feed(path: Path, mill: settings.Peer, folder: Path) -> Exit {
   claim before journal.Journal.begin_run(_, _, text) {
     job.parse(text) returns next and next.program.commands.first() is some(:home)
   }
+
+  // A restart that has lost its end reaches neither the mill nor the journal.
+  claim before link.connect(_, _) { last io.read_text returned text and job.is_whole(text) }
+  claim before journal.Journal.begin_run(_, _, text) { job.is_whole(text) }
 
   // The job that's fed is the one that the journal has a copy of.
   claim before feeder.feed(program, _, _, _) {

@@ -183,3 +183,28 @@ test "however a job is interrupted, the piece comes out the same" (
   expect bench.machine.piece == undisturbed.piece and bench.machine.state == undisturbed.state
   expect bench.taps_begun.size == actions.count(action => action is :tap(_, _, _))
 }
+
+fn passes_check(text: Str) -> Bool {
+  job.parse(text).check_runnable() catch _ { return false }
+  true
+}
+
+test "a restart passes check, unless it has lost more than its final newline" (
+  block: Block,
+  actions: Actions,
+  crashes: Crashes,
+  column: u8,
+) {
+  var current = sound_job(block, actions).0
+  var bench = Bench { machine: Mill.new(job.parse(current).metal) }
+  for crash in crashes { current = bench.interrupt(current, crash) }
+  expect passes_check(current) and passes_check(current.trim_suffix("\n"))
+
+  // It's cut just before each line, and somewhere inside it.
+  var start = 0
+  for line in current.lines() {
+    expect not passes_check(current[..start])
+    expect not passes_check(current[..start + Int(column) % max(line.size, 1)])
+    start += line.size + 1
+  }
+}

@@ -11,6 +11,10 @@ None.
 4. The mill never gets a command that the journal on the disk doesn't know of.
 5. The job continues with the tool, offsets, settings and position that it had at the entry point.
 6. A restart leaves out no unconfirmed work, so the part comes out as if nothing had happened.
+7. If a restart that `plan` saved has lost anything from its end, beyond the final newline, the mill
+   gets none of it and the journal gains no run.
+8. Every restart that `plan` saves passes `check`.
+9. A journal that an older build could open still opens, with the same status and entry point.
 
 ## Other rules
 - `--done` doesn't lower the grid. The restart leaves the operation out, but the grid still holds
@@ -24,6 +28,11 @@ None.
   out of its thread if it were still there.
 - A restart may be edited, which is how a move that raised an alarm gets mended. Any job's `metal`
   lines are trusted.
+- Only `check` and `feed` ask for `complete`, and only of the file that they're given. A journal's
+  copy of a restart may lack it, and so may what `mill` loads. A saved piece doesn't get one.
+- If a restart that was cut short has another mistake, such as half a word or an operation with no
+  `end`, that's the one reported. One that ends before its `continues` line is refused for its
+  `stock` line, or for having no `home`.
 - A journal may only be copied once its run has ended, and then only the copy may be used.
 - The simulated mill only looks at the middle of each cell's metal. So it may miss a crash that
   falls between those points, as a whole tool can if it's under 1.5 cells wide. The approach doesn't

@@ -22,6 +22,9 @@ Build it with `stet build`, which writes tmp/main. Then start a mill, and kill i
 - Keep one journal folder for each workpiece. A restart can be interrupted and planned again.
 - If an unrepeatable operation may have started, `plan` saves nothing and asks for the machinist.
   Free the tool, look at the piece, and plan again with `--done NAME` or `--redo NAME`.
+- A restart ends with the line `complete`. `check` and `feed` refuse one that lacks it as cut short,
+  and leave the mill and the journal alone, so you can copy it again or plan a new one. A restart
+  from an older build has to be planned again, or be given the line by hand.
 - Ctrl-C, SIGTERM or SIGHUP stops `feed` once the mill has finished its buffer, and any unrepeatable
   operation that has begun. Another Ctrl-C quits at once. Neither is an emergency stop.
 - `rejoin check JOB` finds the mistakes that `feed` would refuse a job for. It doesn't look for
@@ -38,6 +41,8 @@ restart, and 4 if the machinist has to decide.
   from it and fed to it can repeat an unrepeatable operation without asking.
 - **A wrong edit.** You may edit a restart, and your edits are trusted. So are any job's `metal`
   lines, and wrong ones can send an approach into metal.
+- **A first job that was cut short.** A first job without `complete` can't be told from one that was
+  cut short, so both are fed. If you end yours with that line, look for it in the copy yourself.
 
 ## The job language
 
@@ -59,6 +64,7 @@ three decimals. A job begins with its `stock` line, and its first command is `ho
 | `unrepeatable NAME` … `end` | Commands that mustn't run twice. They begin and end above the stock |
 | `continues ID sent 48 confirmed 40` | Written by `plan`: the run that a restart follows, and how far that had got |
 | `metal ROW COUNT*HEIGHT …` | Written by `plan`: a row of the grid that the job starts from |
+| `complete` | Written by `plan`: the end of the file. Only blank lines and comments may follow it. A job with `continues` needs it, and any other may have it. It isn't counted or sent as a command |
 
 ## What's proved
 
@@ -79,6 +85,9 @@ The plan, from a run that has been read into memory:
   is in doubt. With one, it succeeds just when the verdict names that operation.
 
 Feeding:
+- If a file has a `continues` line, `check` only passes it, and `feed` only contacts the mill or
+  begins a run, if its last line is `complete`, apart from blank lines and comments. That `plan`
+  writes this line just once, at the very end, is only tested.
 - Commands are sent only after a record that counts them has been added to the journal and synced.
   The start of an unrepeatable operation is recorded twice.
 - A run sends its job's commands in order, and sends none twice and skips none. That job is the one
@@ -99,7 +108,8 @@ The journal:
 ## Where the proofs stop
 
 - They take a job as it was parsed, with the grid in its `metal` lines, and they end at the plan
-  in memory. Reading a job's text, and writing a command or a restart as text, are only tested.
+  in memory. Reading a job's text, and writing a command or a restart as text, are only tested. The
+  one exception is the rule on `complete`, which takes a file as it was split into lines and words.
 - An approach begins with its only `home`, which is taken to be safe, as is a tool change there. The
   job's own moves after the entry point are kept as written, and nothing is proved of them.
 - Of the disk and the network, they cover which calls are made, with what and in what order. What
@@ -111,6 +121,8 @@ The journal:
   up to four times, even in mid-move, and the simulated mill has to make the same piece. The mill
   shares the planner's code for what a command means, so both are also compared with
   src/reference.tests, which reads the job language by itself.
+- That every restart that `plan` saves passes `check`, and is refused once it has lost more than its
+  final newline. Generated ones are cut at and inside each line, and one is cut at every byte.
 - That a run's last whole record is the one that's read, the checksums, and the journal's lock. The
   real program runs through simulated kills, power cuts, full disks and network faults, with feeders
   that race each other, a mill that talks nonsense, and a dozen restarts of one piece.

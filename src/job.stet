@@ -16,11 +16,13 @@ pub type Job {
   pub readonly metal: Grid,                         // what's there before the first command
   pub readonly continues: Text? = none,             // the id of the run that it's a restart of
   pub readonly planned_at: Progress = Progress {},  // how far its plan knew that run to have got
+  pub readonly is_complete: Bool = false,           // it ends with a `complete` line
 }
   claim @metal.stock == @program.stock
   claim @lines.size == @program.commands.size
 
 pub data BadJob { line: Int, message: Text }
+pub data CutShort {}
 
 // If any of the file's lines makes it a restart, its last line shows that its end wasn't lost.
 pub spec fn is_whole(text: Str) -> Bool {
@@ -39,11 +41,22 @@ spec fn ends_with_complete(lines: [Str]) -> Bool {
   }
 }
 
+// The job knows whether these lines make it a restart, and whether they end with `complete`.
+spec fn Job.reflects(self, lines: [Str]) -> Bool {
+  (@continues is not none) == has_continues(lines) and @is_complete == ends_with_complete(lines)
+}
+
 pub fn parse(text: Str) -> Job {
   claim if succeeds { not result.program.last_state().in_operation }
+  claim if succeeds { result.reflects(text.lines()) }
 
   var parsed: Job? = none
   for index, line in text.lines() {
+    invariant match parsed {
+      some(job) => job.reflects(text.lines()[..index])
+      none => every earlier in text.lines()[..index] { words.split(earlier).is_empty() }
+    }
+
     line_words = words.split(line)
     if line_words.is_empty() { continue }
 
@@ -74,6 +87,10 @@ fn Job.new(block: Stock) -> Job {
 }
 
 fn Job.add_line(edit self, line: [Str], number: Int) {
+  if @is_complete {
+    fail words.mistake("only blank lines and comments may follow `complete`")
+  }
+
   match line {
     ["continues", run_id, "sent", sent_word, "confirmed", confirmed_word] if @continues is none => {
       sent = words.whole_number(sent_word, 0, Size.largest())
@@ -84,6 +101,7 @@ fn Job.add_line(edit self, line: [Str], number: Int) {
     // Journals on the owner's disk hold restarts that have no counts.
     ["continues", run_id] if @continues is none => @continues = run_id
     ["metal", ..] => grid_text.read_line(edit @metal, line[1..])
+    ["complete"] => @is_complete = true
     else => {
       @program.add(command.parse(line))
       @lines.push(number)
@@ -91,8 +109,10 @@ fn Job.add_line(edit self, line: [Str], number: Int) {
   }
 }
 
-// A saved piece parses as a job, so that a mill can be loaded with it, but it has nothing to run.
+// These rules aren't in `parse`, since a mill can be loaded with a saved piece, which has nothing
+// to run, and a journal can hold an older restart, which has no `complete` line.
 pub fn Job.check_runnable(self) {
+  if @continues is not none and not @is_complete { fail CutShort {} }
   if @program.commands.is_empty() { fail BadJob { line: 1, message: Refusal.not_homed.message } }
 }
 

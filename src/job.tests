@@ -116,6 +116,25 @@ test "a restart says how far its run had got, or else is taken to know nothing o
   expect complaint(counted + "continues b2 sent 0 confirmed 0").ends_with("isn't a command")
 }
 
+test "`complete` isn't a command, and only blank lines and comments may follow it" {
+  ending = each("complete", "complete\r\n", "  complete  # by hand\n \n# checked twice")
+  expect parse(header + ready + ending).program == parse(header + ready).program
+  expect complaint(header + "complete now") == "2: `complete now` isn't a command"
+}
+
+test "any other line after `complete` is a mistake" {
+  extra = each("home", "complete", "metal 0 20*1", "continues a1", header, "nonsense")
+  expect complaint("{header}home\ncomplete\n\n# A comment.\n{extra}")
+    == "6: only blank lines and comments may follow `complete`"
+}
+
+test "a restart needs its `complete` line, and a first job doesn't" {
+  restart = header + each("continues a1\n", "continues a1 sent 9 confirmed 4\n") + ready
+  expect parse(restart + each("", "# complete\n")).check_runnable() fails CutShort {}
+  parse(restart + "complete").check_runnable()
+  parse(header + ready + each("", "complete")).check_runnable()
+}
+
 test "a row of metal has to fit the stock" {
   expect complaint(header + "metal") == "2: expected `metal ROW COUNT*HEIGHT ...`"
   expect complaint(header + "metal 10 20*1") == "2: `10` should be a whole number from 0 to 9"

@@ -7,7 +7,7 @@ import settings
 import system
 import ./entry { Operation, Undecided, Verdict }
 import ./feeder
-import ./job { BadJob }
+import ./job { BadJob, CutShort }
 import ./journal
 import ./link { Trouble }
 import ./mill { Mill }
@@ -260,6 +260,7 @@ fn main() -> u8 {
   exit = run(request) catch e {
     report(:failed, match e {
       BadJob(bad) => "line {bad.line}: {bad.message}"
+      CutShort(_) => "the restart was cut short: it has no `complete` line. Copy or plan it again"
       journal.Problem(problem) => problem.message()
       Trouble(trouble) => trouble.message()
       io.Error(problem) => "{problem.unquoted()}"

@@ -72,7 +72,7 @@ test "a job that's interrupted in a slot continues from the confirmed cuts" with
       cut x 13
       cut x 17
       """)
-    expect rest.ends_with("starts.\nmetal 2 2*5 12*3 6*5\nmetal 3 2*5 12*3 6*5\n")
+    expect rest.ends_with("starts.\nmetal 2 2*5 12*3 6*5\nmetal 3 2*5 12*3 6*5\ncomplete\n")
 
     expect feed("rest").exit_code == 0
     wait(1s)

@@ -72,7 +72,7 @@ pub fn steps(job_text: Str) -> List<Step> {
   var mill = Reference.new(lines[0]), done = List<Step>()
   for line in lines[1..] {
     verb = line.cut(' ').0
-    if verb is "continues" | "metal" { continue }
+    if verb is "continues" | "metal" | "complete" { continue }
     after = mill.after(line) else panic("the reference refuses a command")
     done.push(Step { verb, before: mill, after })
     mill = after

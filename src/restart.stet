@@ -97,5 +97,6 @@ pub fn Restart.job_text(self, run: Run) -> Text {
 
   text.add("\n# The metal that may be there when this job starts.\n")
   text.add(grid_text.lines(@metal))
+  text.add("complete\n")
   text
 }

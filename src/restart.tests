@@ -128,6 +128,7 @@ fn Bench.interrupt(edit self, text: Str, crash: Crash) -> Text {
   planned = plan(run, verdict)
   saved_text = planned.job_text(run)
   saved = job.parse(saved_text)
+  expect saved_text.ends_with("\ncomplete\n") and saved_text.count("complete") == 1
   expect saved.metal == planned.metal and saved.continues == "a1"
   expect saved.program.commands == planned.approach.commands + commands[planned.entry..]
   expect saved.program.states[planned.approach.size()..] == current.program.states[planned.entry..]

@@ -1,10 +1,9 @@
 // A slot is interrupted, and its restart reaches the feeder as a copy, an edit or an older build's.
 import server/scenarios { CommandResult, HostProcess, start_command, wait }
 import ./main
-import ./shop { desk, feed, plan }
+import ./shop { desk, failure, feed, plan }
 
-const first_run = """
-  rejoin-journal 1 run 00000000000000a1 job 149 575c8bcf
+const first_job = """
   stock 40 20 10 cell 1 clearance 5
   home
   tool 1 diameter 4
@@ -18,6 +17,11 @@ const first_run = """
   rapid z 12
   home
 
+  """
+
+const first_run = """
+  rejoin-journal 1 run 00000000000000a1 job 149 575c8bcf
+  {first_job}
   sent 0000000000 confirmed 0000000000 67fdf4ae
   sent 0000000011 confirmed 0000000008 e57df288
 
@@ -124,5 +128,49 @@ test "wherever a copy ends, the mill gets none of it and the journal gains no ru
 
     desk().write_file("copy", whole.trim_suffix("\n"))
     expect feed("copy") == CommandResult { stdout: "finished: 14 of 14 commands confirmed\n" }
+  })
+}
+
+test "plan saves the restart that it used to, and then `complete`" with scenarios {
+  with_interrupted_slot(_ => {
+    expect plan("--out rest")
+      == CommandResult { stdout: "saved a job that continues run 1 from line 9\n" }
+    expect desk().read_file("rest") == older_restart + "complete\n"
+    expect desk().run_command("check rest") == CommandResult { stdout: "14 commands\n" }
+  })
+}
+
+test "a restart without `complete` is refused, though each of its lines is whole" with scenarios {
+  with_interrupted_slot(mill => {
+    desk().write_file("copy", each(older_restart, older_restart.cut_text("rapid z 12").0))
+    refusal =
+      failure(1, "the restart was cut short: it has no `complete` line. Copy or plan it again")
+    expect desk().run_command("check copy") == refusal and feed("copy") == refusal
+
+    mill.signal(:kill)
+    expect feed("copy") == refusal
+  })
+}
+
+test "a restart can be edited and given `complete` by hand, which the mill never gets"
+    with scenarios {
+  with_interrupted_slot(mill => {
+    edited = older_restart
+      .replace("feed 200", "feed 150  # gently")
+      .replace("rapid z 12\n", "rapid z 12\ncoolant off\n")
+    desk().write_file("edited", edited + "complete  # edited by hand\n\n# checked twice")
+    expect desk().run_command("check edited") == CommandResult { stdout: "15 commands\n" }
+    expect feed("edited") == CommandResult { stdout: "finished: 15 of 15 commands confirmed\n" }
+    expect mill.stdout().ends_with("cut x 15\nrapid z 12\ncoolant off\nhome\n")
+  })
+}
+
+test "a first job may end with `complete`, but not go on after it" with scenarios {
+  with_interrupted_slot(_ => {
+    desk().write_file("job", first_job + "complete")
+    expect desk().run_command("check job") == CommandResult { stdout: "11 commands\n" }
+    desk().write_file("job", first_job + "complete\ncoolant off\n")
+    expect desk().run_command("check job")
+      == failure(1, "line 14: only blank lines and comments may follow `complete`")
   })
 }

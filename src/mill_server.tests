@@ -85,3 +85,17 @@ test "the mill keeps its workpiece while the disk is too full to save it" with s
     expect read_file("piece") == stock_line + "metal 1 1*5 6*3 3*5\nmetal 2 1*5 6*3 3*5\n"
   })
 }
+
+test "the mill loads a restart with or without `complete`, and saves a piece without it"
+    with scenarios {
+  metal = "metal 1 10*3\n"
+  restart = "{stock_line}continues a1\nhome\n{metal}" + each("", "complete\n")
+  scenarios.run(main.main, autostart: false, files: [("rest", restart)], () => {
+    _ = start_command("mill rest --listen 127.0.0.1:8090 --buffer 4 --piece piece")
+    wait(1s)
+    expect say("feeder", stock_line) == "ready 4\n"
+    close("feeder")
+    wait(1s)
+    expect read_file("piece") == stock_line + metal
+  })
+}

@@ -43,6 +43,8 @@ restart, and 4 if the machinist has to decide.
   lines, and wrong ones can send an approach into metal.
 - **A first job that was cut short.** A first job without `complete` can't be told from one that was
   cut short, so both are fed. If you end yours with that line, look for it in the copy yourself.
+  `plan` continues the job that was fed, so its `complete` doesn't vouch for a first job, or for a
+  restart that an older build fed.
 
 ## The job language
 

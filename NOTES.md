@@ -5,21 +5,43 @@ None.
 
 ## What must always hold
 1. A command that was sent but not confirmed never counts as metal removed.
-2. The approach never makes a rapid move through a cell that may still hold metal.
-3. An unrepeatable operation that may have started is never run again, or skipped, unless the
-   machinist says so.
+2. An approach never makes a rapid move through a cell that may still hold metal.
+3. An unrepeatable operation that was sent is never run again, or left out while it's in doubt,
+   without its own verdict from the machinist.
 4. The mill never gets a command that the journal on the disk doesn't know of.
 5. The job continues with the tool, offsets, settings and position that it had at the entry point.
-6. A restart leaves out no unconfirmed work, so the part comes out as if nothing had happened.
+6. A restart leaves out no work that's unconfirmed or reported as lost, so the part comes out as if
+   nothing had happened.
 7. If a restart that `plan` saved has lost anything from its end, beyond the final newline, the mill
    gets none of it and the journal gains no run.
 8. Every restart that `plan` saves passes `check`.
 9. A journal that an older build could open still opens, with the same status and entry point.
+10. Once `broke` has answered, no cut from its line on counts as metal removed, in a map, a restart
+    or a restart of that one, and the mill gets no restart whose plan trusted those cuts.
+11. An approach that takes an operation's place keeps every rule of the one that begins a restart.
 
 ## Other rules
 - `--done` doesn't lower the grid. The restart leaves the operation out, but the grid still holds
-  whatever its unconfirmed cuts would have removed. The job's own later moves are kept as they were
-  written, so "done" has to mean that the operation really is finished, by the mill or by hand.
+  whatever its unconfirmed or reported cuts would have removed. The job's own later moves are kept
+  as they were written, so "done" has to mean that the operation really is finished, by the mill or
+  by hand.
+- A reported run is planned as if confirmation had stopped just before the reported command, or
+  where it really did if that's earlier. That point decides the grid, the backing up and the map in
+  `status`, whose counts and settings stay the true ones.
+- An operation that's under way at that point, or was sent and is about to start, decides the entry.
+  Any other that was sent after it stays in its place with `--redo`, and with `--done` gives way to
+  an approach from `home` to where the job was at its `end`.
+- Operations in doubt that share a name are only known as `NAME@LINE`, and any other only as `NAME`.
+  A missing verdict (exit 4) is reported before one that nobody asked for (exit 1). Giving the same
+  name twice is a wrong command line (exit 2), whether or not it's in doubt.
+- A report's LINE is written in digits. It has to stand for a command that was sent, even if an
+  earlier report already stands.
+- Each report that moves the line earlier is a file of its own, such as `1.broke-9`. If any of the
+  latest run's is damaged, or is another run's, the journal is refused. Those of earlier runs aren't
+  read.
+- `feed` takes a restart whose `broke` line is earlier than the one that stands, or that has one
+  where the journal has no report. One that knows neither the report nor the latest counts is
+  refused for the broken tool.
 - A restart backs up over one tool diameter of confirmed cutting. It enters at the latest confirmed
   place where the tool was above the stock, or was turning and had at least that much ahead.
 - An unrepeatable operation that's known to be half done goes to the machinist too, since it can
@@ -45,14 +67,15 @@ None.
 - A journal takes a job without `continues` only as its first run, and after that only a restart of
   its latest run. A `continues` line with no counts stands for counts of 0. A job that the mill
   refuses at the start leaves no run.
-- The latest run is the highest number that's followed by `.journal`, and other files in the folder
-  are ignored. If that run is damaged, the journal is refused, and an earlier run is never used.
+- The latest run is the highest number that's followed by `.journal`. Apart from its reports, other
+  files in the folder are ignored. If that run is damaged, the journal is refused, and an earlier
+  run is never used.
 - A reply that can't be read ends the run, and any replies that arrived with it don't count.
 - A second SIGTERM or SIGHUP doesn't hurry a feeder that's stopping.
 - A torn or damaged last record is ignored. If more of the journal's end is unreadable, or its copy
   of the job is damaged, the journal is refused.
-- `plan` never replaces a file, fails for a run that finished, and refuses a verdict that nobody
-  asked for. It doesn't copy the old job's comments. Line numbers are those of the job that was fed.
+- `plan` never replaces a file, and fails for a run that finished and hasn't been reported. It
+  doesn't copy the old job's comments. Line numbers are those of the job that was fed.
 - `status` takes no lock, so it can watch a live run. Each character of its map shows the highest
   cell under it, so a small hole may not show.
 - The mill serves one feeder at a time, and asks for no password. It's busy until it has run what

@@ -1,98 +1,148 @@
-// Chooses where in an interrupted job the work starts again.
+// Chooses where in an interrupted job the work starts again, and which operations it leaves out.
+import ./job { Job }
 import ./program { Program }
 import ./progress { Progress }
 import ./state { State }
 
-// An unrepeatable operation is the commands from `start` up to `end`, which is left out.
+// An unrepeatable operation is the commands from `start` up to `end`, which is left out. `name` is
+// what the machinist knows it by.
 pub data Operation { name: Text, start: Size, end: Size }
 
-// What the machinist has decided about the operation with this name.
-pub type Verdict = done(Text) | redo(Text)
+// What the machinist has decided about an operation.
+pub type Verdict = done | redo
+
+// Each verdict, by the name of its operation.
+pub type Verdicts = Map<Text, Verdict>
 
 pub type Undecided =
-  | needs_machinist(Operation)
-  | nothing_in_doubt  // There's a verdict, but no operation for it to be about.
+  | needs_machinist(List<Operation>)  // These have no verdict.
+  | nothing_in_doubt                  // There's a verdict, but no operation for it to be about.
+  | not_in_doubt(Text)                // No operation that's in doubt has this name.
 
-// Part of an operation has been sent, and its end hasn't been confirmed.
-spec fn is_in_doubt(job: Program, progress: Progress) -> Bool {
-  progress.sent <= job.commands.size
-    and (job.states[progress.confirmed].in_operation
-      or any index in progress.confirmed..progress.sent { job.commands[index] is :unrepeatable(_) })
+// The restart keeps the job's commands from `entry` on, apart from the operations in `left_out`.
+pub data Choice { entry: Size, left_out: List<Operation> }
+
+// An operation starts with this command, which has been sent, and its end hasn't been confirmed.
+spec fn is_in_doubt(job: Program, progress: Progress, start: Int) -> Bool {
+  0 <= start < progress.sent <= job.commands.size
+    and job.commands[start] is :unrepeatable(_)
+    and every later in start..progress.confirmed { job.commands[later] is not :end }
 }
 
-pub fn operation_in_doubt(job: Program, progress: Progress) -> Operation? {
-  require progress.is_possible_for(job)
-
-  claim (result is not none) == is_in_doubt(job, progress)
-  claim if result is some(operation) {
-    operation.start <= progress.confirmed < operation.end <= job.commands.size
-      and job.commands[operation.start] == :unrepeatable(operation.name)
-      and job.commands[operation.end - 1] is :end
-      and every index in operation.start + 1..operation.end { job.states[index].in_operation }
-  }
-
-  next = progress.confirmed
-  is_starting = next < progress.sent and job.commands[next] is :unrepeatable(_)
-  if not is_starting and not job.states[next].in_operation { return none }
-
-  var start = next, end = next + 1
-  while job.states[start].in_operation {
-    invariant job.states[start].in_operation or job.commands.get(start) is some(:unrepeatable(_))
-
-    start -= 1
-  }
-
-  while job.states[end].in_operation { end += 1 }
-  :unrepeatable(name) = job.commands[start] else panic("only `unrepeatable` starts an operation")
-  Operation { name, start, end }
+// It reaches from an `unrepeatable` to the first `end` after that.
+pub spec fn Operation.is_in(self, job: Program) -> Bool {
+  @start < @end <= job.commands.size
+    and job.commands[@start] is :unrepeatable(_)
+    and job.commands[@end - 1] is :end
+    and every index in @start + 1..@end { job.states[index].in_operation }
 }
 
-// Returns how many of the job's commands the restart leaves out.
-pub fn choose(job: Program, progress: Progress, verdict: Verdict?) -> Size {
-  require progress.is_possible_for(job)
+pub fn operations_in_doubt(fed: Job, progress: Progress) -> List<Operation> {
+  require progress.sent <= fed.program.size()
 
-  // The machinist is needed just when an operation is in doubt.
-  claim if verdict is none { fails == is_in_doubt(job, progress) }
-
-  // A verdict is accepted just when it names that operation.
-  claim if verdict is some(:done(name) | :redo(name)) {
-    succeeds == (operation_in_doubt(job, progress) is some(operation) and operation.name == name)
+  claim every start in 0..progress.sent {
+    is_in_doubt(fed.program, progress, start)
+      == any operation in result { operation.start == start }
   }
 
-  claim if succeeds {
-    result <= job.commands.size and can_enter(job, job.states[result])
+  claim every operation in result {
+    operation.is_in(fed.program) and operation.start < progress.sent
   }
 
-  // An operation that has been sent is only sent again if its end wasn't confirmed, and the
-  // machinist has asked for that by its name.
+  // They're in the job's order.
+  claim every later in 0..result.size {
+    every earlier in 0..later { result[earlier].end <= result[later].start }
+  }
+
+  var first = progress.confirmed
+  while fed.program.states[first].in_operation { first -= 1 }
+
+  var uses = Map<Text, Int>()
+  for next in fed.program.commands[first..progress.sent] {
+    if next is :unrepeatable(name) { uses.increment(name) }
+  }
+
+  var found = List<Operation>()
+  for start in first..progress.sent {
+    :unrepeatable(name) = fed.program.commands[start] else continue
+    var end = start + 1
+    while fed.program.states[end].in_operation { end += 1 }
+    known_as: Text = if uses.get(name) == 1 { name } else { "{name}@{fed.lines[start]}" }
+    found.push(Operation { name: known_as, start, end })
+  }
+
+  found
+}
+
+pub fn choose(fed: Job, progress: Progress, verdicts: Verdicts) -> Choice {
+  require progress.sent <= fed.program.size()
+
+  spec in_doubt = operations_in_doubt(fed, progress)
+
+  // The verdicts are accepted just when they name the operations in doubt, and nothing else.
+  claim succeeds
+    == (in_doubt.all(operation => verdicts.has(operation.name))
+      and every name, _ in verdicts { in_doubt.any(operation => operation.name == name) })
+
   claim if succeeds {
-    every index in result..progress.sent {
-      if job.commands[index] is :unrepeatable(name) {
-        verdict == some(Verdict.redo(name))
-          and every later in index..progress.confirmed { job.commands[later] is not :end }
+    result.entry <= fed.program.size() and can_enter(fed.program, fed.program.states[result.entry])
+  }
+
+  // An operation that has been sent is only sent again if it's in doubt, and the machinist has
+  // asked for that by its name.
+  claim if succeeds {
+    every index in result.entry..progress.sent {
+      if fed.program.commands[index] is :unrepeatable(_) {
+        any operation in in_doubt {
+          operation.start == index
+            and (verdicts.get(operation.name) == Verdict.redo or result.left_out.has(operation))
+        }
       }
     }
   }
 
   // No unconfirmed command is left out, unless it's in an operation that the machinist says is
   // done.
-  claim if succeeds and result > progress.confirmed {
-    any start in 0..=progress.confirmed {
-      job.commands[start] is :unrepeatable(name)
-        and verdict == some(Verdict.done(name))
-        and every index in start + 1..result { job.states[index].in_operation }
+  claim if succeeds and result.entry > progress.confirmed {
+    any operation in in_doubt {
+      operation.start <= progress.confirmed
+        and operation.end == result.entry
+        and verdicts.get(operation.name) == Verdict.done
     }
   }
 
-  operation = operation_in_doubt(job, progress) else {
-    if verdict is not none { fail Undecided.nothing_in_doubt }
-    return back_up(job, progress.confirmed)
+  claim if succeeds {
+    every operation in result.left_out {
+      in_doubt.has(operation)
+        and operation.start >= result.entry
+        and verdicts.get(operation.name) == Verdict.done
+    }
   }
 
-  match verdict {
-    some(:done(name)) if name == operation.name => operation.end
-    some(:redo(name)) if name == operation.name => operation.start
-    else => fail Undecided.needs_machinist(operation)
+  operations = operations_in_doubt(fed, progress)
+  check_verdicts(operations, verdicts)
+
+  entry = if operations.first() is some(first) and first.start <= progress.confirmed {
+    if verdicts.get(first.name) == Verdict.done { first.end } else { first.start }
+  } else {
+    back_up(fed.program, progress.confirmed)
+  }
+
+  left_out = operations.filter(operation => {
+    operation.start >= entry and verdicts.get(operation.name) == Verdict.done
+  })
+
+  Choice { entry, left_out }
+}
+
+fn check_verdicts(in_doubt: [Operation], verdicts: Verdicts) {
+  open = in_doubt.filter(operation => not verdicts.has(operation.name))
+  if not open.is_empty() { fail Undecided.needs_machinist(open) }
+
+  asked = Set.of(in_doubt.map(operation => operation.name))
+  for name, _ in verdicts {
+    if in_doubt.is_empty() { fail Undecided.nothing_in_doubt }
+    if not asked.has(name) { fail Undecided.not_in_doubt(name) }
   }
 }
 

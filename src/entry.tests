@@ -1,7 +1,5 @@
-import ./job
-
 // The comments give each command's index.
-fn sample() -> Program {
+fn sample() -> Job {
   job.parse("""
     stock 20 10 5 cell 1 clearance 5
     home
@@ -24,13 +22,13 @@ fn sample() -> Program {
     end
     cut z 3           # 18
     home
-    """).program
+    """)
 }
 
 const tap = Operation { name: "tap", start: 14, end: 18 }
 
-fn entry_at(confirmed: Size, sent: Size, verdict: Verdict? = none) -> Size {
-  choose(sample(), Progress { sent, confirmed }, verdict)
+fn entry_at(confirmed: Size, sent: Size, verdicts: [(Text, Verdict)] = []) -> Size {
+  choose(sample(), Progress { sent, confirmed }, Map.of_pairs(verdicts)).entry
 }
 
 test "it backs up over a tool's diameter of confirmed cuts, however much was sent" {
@@ -52,15 +50,63 @@ test "it doesn't back up into an operation that has finished" {
 
 test "an operation that hasn't been sent needs no verdict, and takes none" {
   expect entry_at(14, 14) == 14
-  expect entry_at(14, 14, :done("tap")) fails :nothing_in_doubt
-  expect entry_at(18, 18, :redo("tap")) fails :nothing_in_doubt
+  expect entry_at(14, 14, [("tap", :done)]) fails :nothing_in_doubt
+  expect entry_at(18, 18, [("tap", :redo)]) fails :nothing_in_doubt
 }
 
 test "an operation that may have started goes to the machinist" {
   confirmed = each(14..18)
   sent = each(max(confirmed, 15)..=20)
-  expect entry_at(confirmed, sent) fails :needs_machinist(asked) and asked == tap
-  expect entry_at(confirmed, sent, :done("other")) fails :needs_machinist(_)
-  expect entry_at(confirmed, sent, :done("tap")) == 18
-  expect entry_at(confirmed, sent, :redo("tap")) == 14
+  expect entry_at(confirmed, sent) fails :needs_machinist(asked) and asked == [tap]
+  expect entry_at(confirmed, sent, [("other", :done)]) fails :needs_machinist(_)
+  expect entry_at(confirmed, sent, [("tap", :done)]) == 18
+  expect entry_at(confirmed, sent, [("tap", :redo)]) == 14
+}
+
+// A command's line is two more than its index.
+fn three_holes() -> Job {
+  job.parse("""
+    stock 20 10 5 cell 1 clearance 5
+    home
+    unrepeatable tap   # 1
+    end
+    unrepeatable ream  # 3
+    end
+    coolant on
+    unrepeatable tap   # 6
+    coolant off
+    end
+    """)
+}
+
+fn names_in_doubt(confirmed: Size, sent: Size) -> Text {
+  operations = operations_in_doubt(three_holes(), Progress { sent, confirmed })
+  operations.map(operation => operation.name).join(" ")
+}
+
+test "each operation that was sent and hasn't ended is in doubt, and a shared name gets a line" {
+  expect names_in_doubt(each(0..=2), each(7..=9)) == "tap@3 ream tap@8"
+  expect names_in_doubt(each(0..=2), each(4..=6)) == "tap ream"
+  expect names_in_doubt(each(3, 4), 9) == "ream tap"
+  expect names_in_doubt(each(5..=8), 9) == "tap"
+  expect names_in_doubt(9, 9) == "" and names_in_doubt(5, 6) == ""
+}
+
+// Returns the entry, and where each later operation that's left out starts.
+fn decide(confirmed: Size, verdicts: [(Text, Verdict)]) -> Text {
+  choice = choose(three_holes(), Progress { sent: 9, confirmed }, Map.of_pairs(verdicts))
+  "{choice.entry} {choice.left_out.map(operation => operation.start)}"
+}
+
+test "only an operation that's under way or about to start decides the entry" {
+  expect decide(0, [("tap@3", :done), ("ream", :redo), ("tap@8", :done)]) == "0 [1, 6]"
+  expect decide(each(1, 2), [("tap@3", :done), ("ream", :done), ("tap@8", :redo)]) == "3 [3]"
+  expect decide(each(1, 2), [("tap@3", :redo), ("ream", :redo), ("tap@8", :done)]) == "1 [6]"
+}
+
+test "a missing verdict is asked for before a stray one is refused" {
+  expect decide(0, [("tap", :done), ("ream", :redo)]) fails :needs_machinist(asked)
+    and asked.map(operation => operation.name).join(" ") == "tap@3 tap@8"
+  expect decide(5, [("tap@8", :done)]) fails :needs_machinist(_)
+  expect decide(5, [("tap", :done), ("ream", :redo)]) fails :not_in_doubt(name) and name == "ream"
 }

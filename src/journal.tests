@@ -25,8 +25,8 @@ test "a restart is accepted just when it knows all that the journal does" (
   runs = history(buffer_size)
   planned_at = Int(moment) % runs.size
   known = runs[planned_at]
-  in_doubt = entry.operation_in_doubt(known.job.program, known.progress)
-  planned = restart.plan(known, in_doubt.map(operation => Verdict.redo(operation.name)))
+  in_doubt = entry.operations_in_doubt(known.job, known.progress)
+  planned = restart.plan(known, Map.of(in_doubt, operation => (operation.name, Verdict.redo)))
   saved = job.parse(planned.job_text(known))
   for at, latest in runs {
     if at <= planned_at {

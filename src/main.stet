@@ -5,7 +5,7 @@ import io
 import net
 import settings
 import system
-import ./entry { Operation, Undecided, Verdict }
+import ./entry { Operation, Undecided, Verdict, Verdicts }
 import ./feeder
 import ./job { BadJob, CutShort }
 import ./journal
@@ -58,9 +58,9 @@ data StatusOptions {
 data PlanOptions {
   journal: cli.File,  // the folder of this workpiece's journal
   out: cli.File,      // where to save the new job
-  done: Text?,        // the unrepeatable operation that's in doubt has been finished
-  redo: Text?,        // it's safe to run from its start
-} where done is none or redo is none, "give --done or --redo, but not both"
+  done: List<Text>,   // an unrepeatable operation that's in doubt, and has been finished
+  redo: List<Text>,   // one that's safe to run from its start
+} where Set.of(done + redo).size == done.size + redo.size, "give each operation only one verdict"
 
 data MillOptions {
   listen: net.Address,     // where feeders connect
@@ -160,24 +160,29 @@ fn show_status(folder: Path) {
   Console.print(status.report(journal.latest_run(folder) else fail journal.Problem.empty))
 }
 
-fn PlanOptions.verdict(self) -> Verdict? {
-  claim match result {
-    some(:done(name)) => @done == name
-    some(:redo(name)) => @redo == name
-    none => @done is none and @redo is none
+fn PlanOptions.verdicts(self) -> Verdicts {
+  claim every name: Text {
+    match result.get(name) {
+      some(:done) => @done.has(name)
+      some(:redo) => @redo.has(name)
+      none => not @done.has(name) and not @redo.has(name)
+    }
   }
 
-  @done.map(name => Verdict.done(name)) else @redo.map(name => Verdict.redo(name))
+  var verdicts = Map<Text, Verdict>()
+  for name in @done { verdicts[name] = :done }
+  for name in @redo { verdicts[name] = :redo }
+  verdicts
 }
 
-fn plan(folder: Path, out: Path, verdict: Verdict?) -> Exit {
-  // What's saved is the plan for the latest run, with the machinist's own verdict.
+fn plan(folder: Path, out: Path, verdicts: Verdicts) -> Exit {
+  // What's saved is the plan for the latest run, with the machinist's own verdicts.
   claim before io.save_new(path, text, _) {
     path == out
       and last journal.Journal.ended_run(_) returned some(latest)
       and last restart.plan(interrupted, given) returned planned
       and interrupted == latest
-      and given == verdict
+      and given == verdicts
       and text == planned.job_text(latest)
   }
 
@@ -189,12 +194,14 @@ fn plan(folder: Path, out: Path, verdict: Verdict?) -> Exit {
     return report(:failed, "run {last.number} finished, so there's nothing to restart")
   }
 
-  planned = restart.plan(last, verdict) catch undecided {
+  planned = restart.plan(last, verdicts) catch undecided {
     return match undecided {
       :nothing_in_doubt =>
         report(:failed, "no operation is in doubt, so leave out --done and --redo")
-      :needs_machinist(operation) => {
-        Console.print(question_for_machinist(last, operation))
+      :not_in_doubt(name) =>
+        report(:failed, "nobody asked about `{name}`, so leave out its verdict")
+      :needs_machinist(operations) => {
+        for operation in operations { Console.print(question_for_machinist(last, operation)) }
         :needs_machinist
       }
     }
@@ -243,7 +250,7 @@ fn run(request: Rejoin) -> Exit {
     :check(file) => check(file.path())
     :feed(file, options) => return feed(file.path(), options.mill, options.journal.path())
     :status(options) => show_status(options.journal.path())
-    :plan(options) => return plan(options.journal.path(), options.out.path(), options.verdict())
+    :plan(options) => return plan(options.journal.path(), options.out.path(), options.verdicts())
     :mill(file, options) => return simulate_mill(file.path(), options)
   }
 

@@ -93,6 +93,9 @@ test "an interrupted tap waits for the machinist" with scenarios {
     expect plan("--out rest") == CommandResult { exit_code: 4, stdout: question }
     expect plan("--out rest --done drill").exit_code == 4
     expect plan("--out rest --done tap --redo tap").exit_code == 2
+    expect plan("--out rest --redo tap --redo tap").exit_code == 2
+    expect plan("--out rest --done tap --redo drill")
+      == failure(1, "nobody asked about `drill`, so leave out its verdict")
     expect desk().read_file("rest") is none
 
     is_done = each(true, false)

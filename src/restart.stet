@@ -1,6 +1,6 @@
 // Makes the job that continues an interrupted run.
 import ./approach
-import ./entry { Verdict }
+import ./entry { Verdicts }
 import ./grid { Grid }
 import ./grid_text
 import ./journal { Run }
@@ -10,18 +10,18 @@ import ./units { Point }
 // `entry` is the index of the first of the old job's commands that's kept.
 pub data Restart { entry: Size, metal: Grid, approach: Program }
 
-pub fn plan(run: Run, verdict: Verdict?) -> Restart {
+pub fn plan(run: Run, verdicts: Verdicts) -> Restart {
   require run.progress.is_possible_for(run.job.program)
   proved require run.is_sound()
 
   // A plan can always be made, unless it's up to the machinist.
   claim never panics
   claim terminates
-  claim fails == (entry.choose(run.job.program, run.progress, verdict) fails _)
+  claim fails == (entry.choose(run.job, run.progress, verdicts) fails _)
 
   claim if succeeds { run.job.is_explained(result.metal, run.progress.confirmed) }
   claim if succeeds {
-    result.entry == entry.choose(run.job.program, run.progress, verdict)
+    result.entry == entry.choose(run.job, run.progress, verdicts).entry
   }
 
   claim if succeeds {
@@ -37,7 +37,7 @@ pub fn plan(run: Run, verdict: Verdict?) -> Restart {
   // The harm that must never happen, in words that don't rest on how the grid is worked out.
   claim if succeeds { avoids_metal(result.approach, run) }
 
-  entry_index = entry.choose(run.job.program, run.progress, verdict)
+  entry_index = entry.choose(run.job, run.progress, verdicts).entry
   metal = run.job.metal_after(run.progress.confirmed)
   prove metal.stock == run.job.program.stock
   prove entry.can_enter(run.job.program, run.job.program.states[entry_index])

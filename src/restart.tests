@@ -1,6 +1,7 @@
 // Generated jobs are interrupted at generated moments, and are judged by the simulated mill and by
 // the reference.
 import ./command { Command, Target, Tool }
+import ./entry { Verdict }
 import ./job
 import ./mill { Mill }
 import ./progress { Progress }
@@ -115,17 +116,17 @@ fn Bench.interrupt(edit self, text: Str, crash: Crash) -> Text {
   @run(commands[confirmed..ran])
 
   // The machinist finishes an operation that the mill has begun, and has it redone otherwise.
-  var verdict: Verdict? = none
+  var verdicts = Map<Text, Verdict>()
   progress = Progress { sent, confirmed }
-  if entry.operation_in_doubt(current.program, progress) is some(operation) {
-    verdict = if ran > operation.start { :done(operation.name) } else { :redo(operation.name) }
+  if entry.operations_in_doubt(current, progress) is [operation] {
+    verdicts[operation.name] = if ran > operation.start { :done } else { :redo }
     if operation.start < ran < operation.end { @run(commands[ran..operation.end]) }
   } else if crash.is_mid_move and ran < sent and commands[ran] is :cut(_) {
     @stop_halfway(current.program.states[ran + 1].tip)
   }
 
   run = Run { number: 1, id: "a1", job: current, progress }
-  planned = plan(run, verdict)
+  planned = plan(run, verdicts)
   saved_text = planned.job_text(run)
   saved = job.parse(saved_text)
   expect saved_text.ends_with("\ncomplete\n") and saved_text.count("complete") == 1

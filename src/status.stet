@@ -15,7 +15,7 @@ pub fn report(run: Run) -> Text {
     lines.push("sent but not confirmed: {run.job.describe_lines(confirmed, run.progress.sent)}")
   }
 
-  if entry.operation_in_doubt(run.job.program, run.progress) is some(operation) {
+  for operation in entry.operations_in_doubt(run.job, run.progress) {
     lines.push("unrepeatable and in doubt: {operation.name}")
   }
 

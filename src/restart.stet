@@ -1,17 +1,22 @@
 // Makes the job that continues an interrupted run.
 import ./approach
-import ./entry { Verdicts }
+import ./command { Command }
+import ./entry { Operation, Verdicts }
 import ./grid { Grid }
 import ./grid_text
 import ./journal { Run }
 import ./program { Program }
+import ./state { State }
 import ./units { Point }
 
 // `entry` is the index of the first of the old job's commands that's kept.
-pub data Restart { entry: Size, metal: Grid, approach: Program }
+pub data Restart { entry: Size, metal: Grid, approach: Program, bypasses: List<Bypass> }
+
+// An approach that takes the place of an operation that comes after the entry, and is done.
+pub data Bypass { operation: Operation, approach: Program }
 
 pub fn plan(run: Run, verdicts: Verdicts) -> Restart {
-  require run.progress.is_possible_for(run.job.program)
+  require run.progress.sent <= run.job.program.size()
   proved require run.is_sound()
 
   // A plan can always be made, unless it's up to the machinist.
@@ -21,32 +26,65 @@ pub fn plan(run: Run, verdicts: Verdicts) -> Restart {
 
   claim if succeeds { run.job.is_explained(result.metal, run.progress.confirmed) }
   claim if succeeds {
-    result.entry == entry.choose(run.job, run.progress, verdicts).entry
+    entry.choose(run.job, run.progress, verdicts) returns choice
+      and result.entry == choice.entry
+      and result.bypasses.map(bypass => bypass.operation) == choice.left_out
   }
 
   claim if succeeds {
-    result.approach.last_state() == run.job.program.states[result.entry]
+    leads_safely_to(result.approach, run.job.program.states[result.entry], result.metal, run)
   }
 
   claim if succeeds {
-    every index in 0..result.approach.commands.size {
-      approach.is_harmless(result.approach, index, result.metal, result.approach.last_state())
+    every bypass in result.bypasses {
+      leads_safely_to(
+        bypass.approach,
+        run.job.program.states[bypass.operation.end],
+        result.metal,
+        run,
+      )
     }
   }
 
-  // The harm that must never happen, in words that don't rest on how the grid is worked out.
-  claim if succeeds { avoids_metal(result.approach, run) }
-
-  entry_index = entry.choose(run.job, run.progress, verdicts).entry
+  choice = entry.choose(run.job, run.progress, verdicts)
   metal = run.job.metal_after(run.progress.confirmed)
-  prove metal.stock == run.job.program.stock
-  prove entry.can_enter(run.job.program, run.job.program.states[entry_index])
-  way_in = approach.build(metal, run.job.program.states[entry_index]) catch refusal {
+  way_in = approach_to(choice.entry, metal, run)
+  var bypasses = List<Bypass>()
+  for operation in choice.left_out {
+    bypasses.push(Bypass { operation, approach: approach_to(operation.end, metal, run) })
+  }
+
+  Restart { entry: choice.entry, metal, approach: way_in, bypasses }
+}
+
+// Returns an approach to where the job was just before this command.
+fn approach_to(index: Size, metal: Grid, run: Run) -> Program {
+  proved require index <= run.job.program.size() and metal.stock == run.job.program.stock
+  proved require entry.can_enter(run.job.program, run.job.program.states[index])
+  proved require every point: Point {
+    if run.job.may_have_metal_at(point, run.progress.confirmed) { metal.holds(point) }
+  }
+
+  claim never panics
+  claim terminates
+  claim leads_safely_to(result, run.job.program.states[index], metal, run)
+
+  way_in = approach.build(metal, run.job.program.states[index]) catch refusal {
     panic("the mill would refuse the approach: {refusal.message}")
   }
 
   proof harmless_approach_avoids_metal(way_in, metal, run)
-  Restart { entry: entry_index, metal, approach: way_in }
+  way_in
+}
+
+// The rules that every approach keeps.
+spec fn leads_safely_to(way_in: Program, goal: State, metal: Grid, run: Run) -> Bool {
+  way_in.last_state() == goal
+    and (every index in 0..way_in.commands.size {
+      approach.is_harmless(way_in, index, metal, goal)
+    })
+    // The harm that must never happen, in words that don't rest on how the grid is worked out.
+    and avoids_metal(way_in, run)
 }
 
 // No rapid move takes any part of the tool through a point that may still be metal.
@@ -90,13 +128,26 @@ pub fn Restart.place(self, run: Run) -> Text {
 pub fn Restart.job_text(self, run: Run) -> Text {
   counts = "sent {run.progress.sent} confirmed {run.progress.confirmed}"
   var text = "{@metal.stock.line()}\ncontinues {run.id} {counts}\n\n# The approach.\n"
-  for next in @approach.commands { text.add("{next.line()}\n") }
+  add_commands(edit text, @approach.commands)
 
   text.add("\n# The job of run {run.number}, from {@place(run)}.\n")
-  for next in run.job.program.commands[@entry..] { text.add("{next.line()}\n") }
+  var kept_from = @entry
+  for bypass in @bypasses {
+    add_commands(edit text, run.job.program.commands[kept_from..bypass.operation.start])
+    text.add("\n# An approach in place of {bypass.operation.name}, which is done.\n")
+    add_commands(edit text, bypass.approach.commands)
+    text.add("\n# The job goes on.\n")
+    kept_from = bypass.operation.end
+  }
+
+  add_commands(edit text, run.job.program.commands[kept_from..])
 
   text.add("\n# The metal that may be there when this job starts.\n")
   text.add(grid_text.lines(@metal))
   text.add("complete\n")
   text
+}
+
+fn add_commands(edit text: Text, commands: [Command]) {
+  for next in commands { text.add("{next.line()}\n") }
 }

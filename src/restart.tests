@@ -210,3 +210,48 @@ test "a restart passes check, unless it has lost more than its final newline" (
     start += line.size + 1
   }
 }
+
+// The operation changes every setting, and the job goes on from where it ends.
+const job_with_operation = """
+  stock 20 10 5 cell 1 clearance 5
+  home
+  tool 1 diameter 4
+  rapid x 3 y 3 z 6
+  unrepeatable tap
+  tool 2 diameter 3
+  offset x 1 y 2 z 5
+  length 0.5
+  feed 70
+  coolant on
+  spindle -100
+  cut x 9 z 1
+  end
+  cut y 7
+  """
+
+test "an approach from home takes the place of a later operation that's done" {
+  progress = Progress { sent: each(4..=13), confirmed: 2 }
+  run = Run { number: 1, id: "a1", job: job.parse(job_with_operation), progress }
+  expect plan(run, Map.of_pairs([("tap", Verdict.done)])).job_text(run).contains("""
+    # The job of run 1, from line 4.
+    rapid x 3 y 3 z 6
+
+    # An approach in place of tap, which is done.
+    home
+    tool 2 diameter 3
+    offset x 1 y 2 z 5
+    length 0.5
+    feed 70
+    spindle -100
+    coolant on
+    rapid x 9 y 1
+    rapid z 1
+
+    # The job goes on.
+    cut y 7
+
+    """)
+  expect plan(run, Map.of_pairs([("tap", Verdict.redo)]))
+    .job_text(run)
+    .contains(job_with_operation.cut_text("diameter 4\n").1 else panic("the job has that tool"))
+}

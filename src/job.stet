@@ -16,6 +16,7 @@ pub type Job {
   pub readonly metal: Grid,                         // what's there before the first command
   pub readonly continues: Text? = none,             // the id of the run that it's a restart of
   pub readonly planned_at: Progress = Progress {},  // how far its plan knew that run to have got
+  pub readonly planned_break: Int? = none,          // the line that its plan knew the tool broke at
   pub readonly is_complete: Bool = false,           // it ends with a `complete` line
 }
   claim @metal.stock == @program.stock
@@ -92,9 +93,15 @@ fn Job.add_line(edit self, line: [Str], number: Int) {
   }
 
   match line {
-    ["continues", run_id, "sent", sent_word, "confirmed", confirmed_word] if @continues is none => {
-      sent = words.whole_number(sent_word, 0, Size.largest())
-      @planned_at = Progress { sent, confirmed: words.whole_number(confirmed_word, 0, sent) }
+    ["continues", run_id, "sent", sent, "confirmed", confirmed] if @continues is none => {
+      @planned_at = parse_progress(sent, confirmed)
+      @continues = run_id
+    }
+
+    ["continues", run_id, "sent", sent, "confirmed", confirmed, "broke", broken_line]
+        if @continues is none => {
+      @planned_at = parse_progress(sent, confirmed)
+      @planned_break = words.whole_number(broken_line, 1, Size.largest())
       @continues = run_id
     }
 
@@ -109,6 +116,11 @@ fn Job.add_line(edit self, line: [Str], number: Int) {
   }
 }
 
+fn parse_progress(sent_word: Str, confirmed_word: Str) -> Progress {
+  sent = words.whole_number(sent_word, 0, Size.largest())
+  Progress { sent, confirmed: words.whole_number(confirmed_word, 0, sent) }
+}
+
 // These rules aren't in `parse`, since a mill can be loaded with a saved piece, which has nothing
 // to run, and a journal can hold an older restart, which has no `complete` line.
 pub fn Job.check_runnable(self) {
@@ -118,6 +130,14 @@ pub fn Job.check_runnable(self) {
 
 pub fn Job.tally(self, confirmed: Size) -> Text {
   "{confirmed.with_commas()} of {@program.size().with_noun("command", "commands")} confirmed"
+}
+
+// Returns the index of the command that's on this line, or else is the next after it.
+pub fn Job.commands_before(self, line: Int) -> Size {
+  claim result == @lines.size or @lines[result] >= line
+  claim every index in 0..result { @lines[index] < line }
+
+  @lines.find_where(own => own >= line) else @lines.size
 }
 
 // Says where the commands from `start` up to `end` are in the job's file.

@@ -116,6 +116,14 @@ test "a restart says how far its run had got, or else is taken to know nothing o
   expect complaint(counted + "continues b2 sent 0 confirmed 0").ends_with("isn't a command")
 }
 
+test "a restart may say where its plan knew the tool to have broken" {
+  counted = header + "continues a1 sent 9 confirmed 4"
+  expect parse(counted).planned_break is none and parse(counted + " broke 7").planned_break == 7
+  expect parse(counted + " broke 7").planned_at == Progress { sent: 9, confirmed: 4 }
+  expect complaint(counted + " broke 0").starts_with("2: `0` should be a whole number from 1 to ")
+  expect complaint(counted + each(" broke", " broke 7 broke 6")).ends_with("isn't a command")
+}
+
 test "`complete` isn't a command, and only blank lines and comments may follow it" {
   ending = each("complete", "complete\r\n", "  complete  # by hand\n \n# checked twice")
   expect parse(header + ready + ending).program == parse(header + ready).program

@@ -5,7 +5,22 @@ import ./job { Job }
 import ./journal_format
 import ./progress { Progress }
 
-pub data Run { number: Size, id: Text, job: Job, progress: Progress }
+// If a broken tool has been reported, `broke` is the line of the job from which nothing counts.
+pub data Run { number: Size, id: Text, job: Job, progress: Progress, broke: Int? = none }
+
+// The run's progress, as if the mill had confirmed nothing with a broken tool.
+pub fn Run.trusted(self) -> Progress {
+  claim result.sent == @progress.sent and result.confirmed <= @progress.confirmed
+
+  // A command is trusted just when it was confirmed, and comes before any line that's reported.
+  claim every index in 0..@job.lines.size {
+    (index < result.confirmed)
+      == (index < @progress.confirmed and not (@broke is some(line) and @job.lines[index] >= line))
+  }
+
+  line = @broke else return @progress
+  Progress { ..@progress, confirmed: min(@progress.confirmed, @job.commands_before(line)) }
+}
 
 // The feeder could have got this far in the job, and each of the job's operations has an end.
 pub spec fn Run.is_sound(self) -> Bool {
@@ -18,7 +33,13 @@ spec fn Run.is_saved_as(self, bytes: [u8]) -> Bool {
   @id == contents.run_id and @progress == contents.progress and @job == fed
 }
 
-pub type Problem = in_use | empty | out_of_turn | stale | damaged(run: Size, reason: Text)
+pub type Problem =
+  | in_use
+  | empty
+  | out_of_turn
+  | stale
+  | tool_broke(line: Int)
+  | damaged(run: Size, reason: Text)
 
 pub fn Problem.message(self) -> Text {
   match self {
@@ -27,6 +48,8 @@ pub fn Problem.message(self) -> Text {
     :out_of_turn =>
       "only a restart of this journal's latest run can be fed. A new workpiece needs a new journal"
     :stale => "the run got further than this restart knows, so plan again from this journal"
+    :tool_broke(line) =>
+      "the tool broke at line {line}, which this restart doesn't know, so plan again"
     :damaged(run, reason) => "{run}.journal can't be trusted: {reason}"
   }
 }
@@ -111,6 +134,7 @@ pub fn next_run_number(latest: Run?, next: Job) -> Size {
     some(run) => next.continues == run.id
       and next.planned_at.sent >= run.progress.sent
       and next.planned_at.confirmed >= run.progress.confirmed
+      and (if run.broke is some(line) { next.planned_break is some(known) and known <= line })
       and run.number < Size.largest()
   }
 
@@ -118,6 +142,10 @@ pub fn next_run_number(latest: Run?, next: Job) -> Size {
 
   if next.continues != latest?.id { fail Problem.out_of_turn }
   run = latest else return 1
+
+  if run.broke is some(line) and not (next.planned_break is some(known) and known <= line) {
+    fail Problem.tool_broke(line)
+  }
 
   // It may have been planned from a copy of the journal that was taken before the run ended.
   if next.planned_at.is_behind(run.progress) { fail Problem.stale }

@@ -36,3 +36,24 @@ test "a restart is accepted just when it knows all that the journal does" (
     }
   }
 }
+
+test "a restart of a reported run has to know that line, or an earlier one" {
+  progress = Progress { sent: 14, confirmed: 12 }
+  run = Run { number: 1, id: "a1", job: job.parse(sample_job), progress }
+  planned_with = each(none, some(9), some(10), some(11))
+  known = Run { ..run, broke: planned_with }
+  saved = job.parse(restart.plan(known, Map()).job_text(known))
+  expect saved.planned_at == progress and saved.planned_break == planned_with
+  expect next_run_number(run, saved) == 2
+
+  reported = Run { ..run, broke: 10 }
+  if planned_with is some(9 | 10) {
+    expect next_run_number(reported, saved) == 2
+    expect next_run_number(
+      Run { ..reported, progress: Progress { ..progress, sent: 15 } },
+      saved,
+    ) fails :stale
+  } else {
+    expect next_run_number(reported, saved) fails :tool_broke(10)
+  }
+}

@@ -190,7 +190,7 @@ fn plan(folder: Path, out: Path, verdicts: Verdicts) -> Exit {
 
   locked = journal.lock(folder)
   last = locked.ended_run() else fail journal.Problem.empty
-  if last.progress.confirmed == last.job.program.size() {
+  if last.trusted().confirmed == last.job.program.size() {
     return report(:failed, "run {last.number} finished, so there's nothing to restart")
   }
 

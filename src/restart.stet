@@ -22,11 +22,11 @@ pub fn plan(run: Run, verdicts: Verdicts) -> Restart {
   // A plan can always be made, unless it's up to the machinist.
   claim never panics
   claim terminates
-  claim fails == (entry.choose(run.job, run.progress, verdicts) fails _)
+  claim fails == (entry.choose(run.job, run.trusted(), verdicts) fails _)
 
-  claim if succeeds { run.job.is_explained(result.metal, run.progress.confirmed) }
+  claim if succeeds { run.job.is_explained(result.metal, run.trusted().confirmed) }
   claim if succeeds {
-    entry.choose(run.job, run.progress, verdicts) returns choice
+    entry.choose(run.job, run.trusted(), verdicts) returns choice
       and result.entry == choice.entry
       and result.bypasses.map(bypass => bypass.operation) == choice.left_out
   }
@@ -46,8 +46,8 @@ pub fn plan(run: Run, verdicts: Verdicts) -> Restart {
     }
   }
 
-  choice = entry.choose(run.job, run.progress, verdicts)
-  metal = run.job.metal_after(run.progress.confirmed)
+  choice = entry.choose(run.job, run.trusted(), verdicts)
+  metal = run.job.metal_after(run.trusted().confirmed)
   way_in = approach_to(choice.entry, metal, run)
   var bypasses = List<Bypass>()
   for operation in choice.left_out {
@@ -62,7 +62,7 @@ fn approach_to(index: Size, metal: Grid, run: Run) -> Program {
   proved require index <= run.job.program.size() and metal.stock == run.job.program.stock
   proved require entry.can_enter(run.job.program, run.job.program.states[index])
   proved require every point: Point {
-    if run.job.may_have_metal_at(point, run.progress.confirmed) { metal.holds(point) }
+    if run.job.may_have_metal_at(point, run.trusted().confirmed) { metal.holds(point) }
   }
 
   claim never panics
@@ -92,7 +92,7 @@ spec fn avoids_metal(way_in: Program, run: Run) -> Bool {
   every index in 0..way_in.commands.size {
     every point: Point {
       if way_in.commands[index] is :rapid(_) and way_in.touches(index, point) {
-        not run.job.may_have_metal_at(point, run.progress.confirmed)
+        not run.job.may_have_metal_at(point, run.trusted().confirmed)
       }
     }
   }
@@ -104,7 +104,7 @@ proof fn harmless_approach_avoids_metal(way_in: Program, metal: Grid, run: Run) 
   }
 
   require every point: Point {
-    if run.job.may_have_metal_at(point, run.progress.confirmed) { metal.holds(point) }
+    if run.job.may_have_metal_at(point, run.trusted().confirmed) { metal.holds(point) }
   }
 
   claim avoids_metal(way_in, run)
@@ -127,7 +127,8 @@ pub fn Restart.place(self, run: Run) -> Text {
 
 pub fn Restart.job_text(self, run: Run) -> Text {
   counts = "sent {run.progress.sent} confirmed {run.progress.confirmed}"
-  var text = "{@metal.stock.line()}\ncontinues {run.id} {counts}\n\n# The approach.\n"
+  report = if run.broke is some(line) { " broke {line}" } else { "" }
+  var text = "{@metal.stock.line()}\ncontinues {run.id} {counts}{report}\n\n# The approach.\n"
   add_commands(edit text, @approach.commands)
 
   text.add("\n# The job of run {run.number}, from {@place(run)}.\n")

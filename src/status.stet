@@ -11,11 +11,12 @@ const map_size = 72
 pub fn report(run: Run) -> Text {
   confirmed = run.progress.confirmed
   var lines: List<Text> = ["run {run.number}: {run.job.tally(confirmed)}"]
+  if run.broke is some(line) { lines.push(lost_cuts(run.number, line)) }
   if confirmed < run.progress.sent {
     lines.push("sent but not confirmed: {run.job.describe_lines(confirmed, run.progress.sent)}")
   }
 
-  for operation in entry.operations_in_doubt(run.job, run.progress) {
+  for operation in entry.operations_in_doubt(run.job, run.trusted()) {
     lines.push("unrepeatable and in doubt: {operation.name}")
   }
 
@@ -24,8 +25,12 @@ pub fn report(run: Run) -> Text {
     lines.push("\n{settings(run.job.program.states[confirmed])}")
   }
 
-  lines.push("\n{map(run.job.metal_after(confirmed))}")
+  lines.push("\n{map(run.job.metal_after(run.trusted().confirmed))}")
   lines.join("\n")
+}
+
+pub fn lost_cuts(run_number: Size, line: Int) -> Text {
+  "run {run_number}: cuts from line {line} on don't count"
 }
 
 fn settings(at: State) -> Text {

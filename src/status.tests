@@ -2,12 +2,13 @@ import ./job
 import ./progress { Progress }
 import ./shop { sample_job }
 
-fn report_at(confirmed: Size, sent: Size) -> Text {
+fn report_at(confirmed: Size, sent: Size, broke: Int? = none) -> Text {
   report(Run {
     number: 2,
     id: "a1",
     job: job.parse(sample_job),
     progress: Progress { sent, confirmed },
+    broke,
   })
 }
 
@@ -38,6 +39,24 @@ test "a report has the settings and the metal from the confirmed commands alone"
 test "a cut that was only sent leaves the map as it was" {
   expect report_at(7, 10).cut_text("Metal").1 == report_at(7, 7).cut_text("Metal").1
   expect report_at(7, 10).contains("\n  ##66################\n")
+}
+
+test "a broken tool changes the map and what's in doubt, but not the counts or the settings" {
+  shown = report_at(23, 25, broke: 9)
+  expect shown.starts_with("""
+    run 2: 23 of 27 commands confirmed
+    run 2: cuts from line 9 on don't count
+    sent but not confirmed: lines 25 to 26
+    unrepeatable and in doubt: tap
+
+    After
+    """)
+  expect shown.lines()[5..13] == report_at(23, 25).lines()[3..11]
+  expect shown.cut_text("Metal").1 == report_at(7, 7).cut_text("Metal").1
+}
+
+test "a tool that broke after the last confirmed command adds nothing to the map" {
+  expect report_at(7, 10, broke: 11).cut_text("Metal").1 == report_at(7, 7).cut_text("Metal").1
 }
 
 expect settings(State { tip: units.Point { x: 0, y: 0, z: 0 }, has_coolant: true })

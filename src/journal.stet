@@ -1,4 +1,5 @@
-// A workpiece's journal is a folder with a file for each run: 1.journal, 2.journal and so on.
+// A workpiece's journal is a folder with a file for each run: 1.journal, 2.journal and so on. If
+// run 2's tool is reported to have broken at line 9, there's also a 2.broke-9.
 import codec
 import io
 import ./job { Job }
@@ -39,6 +40,7 @@ pub type Problem =
   | out_of_turn
   | stale
   | tool_broke(line: Int)
+  | not_sent
   | damaged(run: Size, reason: Text)
 
 pub fn Problem.message(self) -> Text {
@@ -50,6 +52,7 @@ pub fn Problem.message(self) -> Text {
     :stale => "the run got further than this restart knows, so plan again from this journal"
     :tool_broke(line) =>
       "the tool broke at line {line}, which this restart doesn't know, so plan again"
+    :not_sent => "no command from that line on was sent"
     :damaged(run, reason) => "{run}.journal can't be trusted: {reason}"
   }
 }
@@ -75,7 +78,8 @@ pub fn latest_run(folder: Path) -> Run? {
 
   claim if succeeds and result is some(run) { run.is_sound() }
 
-  number = try io.list_names(folder).filter_map(run_number).max()
+  names = io.list_names(folder)
+  number = try names.filter_map(run_number).max()
   file = io.open(run_file(folder, number))
   bytes = file.read_exact(0, file.size()) else fail file.error(:changed)
   contents = journal_format.parse(bytes) catch damage {
@@ -87,7 +91,19 @@ pub fn latest_run(folder: Path) -> Run? {
     fail Problem.damaged(number, "its last record doesn't fit its job")
   }
 
-  Run { number, id: contents.run_id, job: fed, progress: contents.progress }
+  broke = earliest_report(folder, names, number, contents.run_id)
+  Run { number, id: contents.run_id, job: fed, progress: contents.progress, broke }
+}
+
+fn earliest_report(folder: Path, names: [Text], number: Size, run_id: Str) -> Int? {
+  lines = names.filter_map(name => reported_line(name, number))
+  for line in lines {
+    if io.read(report_file(folder, number, line)) != journal_format.report(run_id, line).bytes {
+      fail Problem.damaged(number, "its report {report_name(number, line)} is damaged")
+    }
+  }
+
+  lines.min()
 }
 
 // The folder was listed, and had no file of a later run. With no run, it had no run's file at all.
@@ -111,8 +127,27 @@ pub fn Journal.ended_run(self) -> Run? {
 
   run = try latest_run(@folder)
   io.sync(run_file(@folder, run.number))
+  if run.broke is some(line) { io.sync(report_file(@folder, run.number, line)) }
   io.sync(@folder)
   run
+}
+
+// Saves a report that the tool broke at this line of the latest run, unless one that's as early
+// stands already. Returns the line that stands.
+pub fn Journal.report_break(self, latest: Run, line: Int) -> Int {
+  proved require latest.is_sound()
+
+  index = latest.job.commands_before(line)
+  if index >= latest.progress.sent { fail Problem.not_sent }
+
+  command_line = latest.job.lines[index]
+  if latest.broke is some(standing) and standing <= command_line { return standing }
+  io.save_new(
+    report_file(@folder, latest.number, command_line),
+    journal_format.report(latest.id, command_line),
+  )
+
+  command_line
 }
 
 fn run_file(folder: Path, number: Size) -> Path { "{folder}/{number}.journal" }
@@ -123,6 +158,16 @@ fn run_number(name: Str) -> Size? {
   }
 
   Size.of(try (try name.strip_suffix(".journal")).to_int())
+}
+
+fn report_name(number: Size, line: Int) -> Text { "{number}.broke-{line}" }
+
+fn report_file(folder: Path, number: Size, line: Int) -> Path {
+  "{folder}/{report_name(number, line)}"
+}
+
+fn reported_line(name: Str, number: Size) -> Int? {
+  (try name.strip_prefix("{number}.broke-")).to_int()
 }
 
 // Returns the number of the run that would feed this job. Feeding the first job again, or an old

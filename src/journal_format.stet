@@ -37,6 +37,13 @@ pub fn record(run_id: Str, progress: Progress) -> Text {
   "{counts} {checksum(run_id, counts)}\n"
 }
 
+// A report of a broken tool has a file to itself. As a last record, a damaged one would be taken
+// for a torn one, and ignored.
+pub fn report(run_id: Str, line: Int) -> Text {
+  statement = "rejoin-report 1 run {run_id} broke {line}"
+  "{statement} {checksum(run_id, statement)}\n"
+}
+
 // After a power cut, a file can end in bytes from an older file. The run's id keeps another
 // journal's records from passing for this one's.
 fn checksum(run_id: Str, bytes: [u8]) -> Text { crc.crc32(crc.crc32(0, run_id), bytes).hex(8) }

@@ -36,6 +36,8 @@ test "the format doesn't change" {
     """
 }
 
+expect report("a1", 9) == "rejoin-report 1 run a1 broke 9 9d592336\n"
+
 test "a record that was cut short is ignored" {
   whole = sample()
   expect parse(whole[..whole.size - each(1..=record_size)]).progress == first

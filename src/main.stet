@@ -42,7 +42,9 @@ claim never uses files except [
 type Rejoin =
   | check(job: cli.File)              // look for mistakes in a job
   | feed(job: cli.File, FeedOptions)  // send a job to the mill
-  | status(StatusOptions)             // show how far the journal's latest run has got
+  | status(JournalOptions)            // show how far the journal's latest run has got
+  // report that the latest run's cuts from a line on don't count
+  | broke(line: Line, JournalOptions)
   | plan(PlanOptions)                 // save a job that continues the journal's latest run
   | mill(job: cli.File, MillOptions)  // simulate a mill that's loaded with a job's stock
 
@@ -51,7 +53,14 @@ data FeedOptions {
   journal: cli.File,    // the folder for this workpiece's journal
 }
 
-data StatusOptions {
+// This is text, so that a number that's too large for an Int is only past the end of the job.
+type Line = Text where is_above_zero(it), "should be a whole number above 0"
+
+fn is_above_zero(word: Str) -> Bool {
+  word.bytes.all(digit => digit.is_digit()) and word.bytes.any(digit => digit != '0')
+}
+
+data JournalOptions {
   journal: cli.File,  // the folder of this workpiece's journal
 }
 
@@ -71,7 +80,7 @@ data MillOptions {
 
 Rejoin is cli.Cli
 FeedOptions is cli.Cli { mill as "--mill HOST:PORT", journal as "--journal FOLDER" }
-StatusOptions is cli.Cli { journal as "--journal FOLDER" }
+JournalOptions is cli.Cli { journal as "--journal FOLDER" }
 
 PlanOptions is cli.Cli {
   journal as "--journal FOLDER", done as "--done NAME", redo as "--redo NAME"
@@ -158,6 +167,13 @@ fn feed(path: Path, mill: settings.Peer, folder: Path) -> Exit {
 
 fn show_status(folder: Path) {
   Console.print(status.report(journal.latest_run(folder) else fail journal.Problem.empty))
+}
+
+fn report_break(folder: Path, line: Line) {
+  locked = journal.lock(folder)
+  last = locked.ended_run() else fail journal.Problem.empty
+  standing = locked.report_break(last, line.to_int() else fail journal.Problem.not_sent)
+  Console.print(status.lost_cuts(last.number, standing))
 }
 
 fn PlanOptions.verdicts(self) -> Verdicts {
@@ -250,6 +266,7 @@ fn run(request: Rejoin) -> Exit {
     :check(file) => check(file.path())
     :feed(file, options) => return feed(file.path(), options.mill, options.journal.path())
     :status(options) => show_status(options.journal.path())
+    :broke(line, options) => report_break(options.journal.path(), line)
     :plan(options) => return plan(options.journal.path(), options.out.path(), options.verdicts())
     :mill(file, options) => return simulate_mill(file.path(), options)
   }

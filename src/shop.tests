@@ -63,6 +63,8 @@ pub fn plan(arguments: Str) -> CommandResult {
   desk().run_command("plan --journal part {arguments}")
 }
 
+pub fn broke(line: Str) -> CommandResult { desk().run_command("broke {line} --journal part") }
+
 // Returns just after the mill has next run this command.
 pub fn wait_for_command(mill: HostProcess, command: Str) {
   seen = mill.stdout().size

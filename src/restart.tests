@@ -186,6 +186,109 @@ test "however a job is interrupted, the piece comes out the same" (
   expect bench.taps_begun.size == actions.count(action => action is :tap(_, _, _))
 }
 
+// The tool snapped in command `lost`, and the mill went on confirming. The machinist finishes the
+// operations whose bits are set in `by_hand`, and any that the mill had begun.
+data Snap { confirmed: u8, lost: u8, by_hand: u8 }
+
+// Runs a job up to where its tool snaps, and returns the text of its restart.
+fn Bench.snap(edit self, text: Str, snap: Snap) -> Text {
+  current = job.parse(text)
+  commands = current.program.commands
+  confirmed = commands.size - Int(snap.confirmed) % (commands.size + 1)
+  sent = Progress { sent: confirmed, confirmed }.send_limit(current.program, 6, false)
+  lost = Int(snap.lost) % sent
+  trusted = min(lost, confirmed)
+  @machine.reset()
+  @run(commands[..trusted])
+  certain = copy @machine.piece
+  @run(commands[trusted..lost])
+  if commands[lost] is :cut(_) { @stop_halfway(current.program.states[lost + 1].tip) }
+
+  steps = reference.steps(text)
+  var verdicts = Map<Text, Verdict>(), done = List<(Int, Int)>()
+  for start in 0..sent {
+    :unrepeatable(name) = commands[start] else continue
+    end = start + 1 + (commands[start..].find(:end) else panic("an operation ends"))
+    if end <= trusted { continue }
+    is_done = start < lost or (snap.by_hand >> (verdicts.size % 8)) & 1 == 1
+    verdicts[name] = if is_done { :done } else { :redo }
+    if is_done {
+      done.push((start, end))
+      @cut_by_hand(steps[start..end])
+      if start >= lost { expect @taps_begun.add(name) }
+    }
+  }
+
+  progress = Progress { sent, confirmed }
+  run = Run { number: 1, id: "a1", job: current, progress, broke: current.lines[lost] }
+  planned = plan(run, verdicts)
+  saved_text = planned.job_text(run)
+  saved = job.parse(saved_text)
+  saved.check_runnable()
+  expect journal.next_run_number(run, saved) == 2 and saved.planned_at == progress
+  expect saved.metal == current.metal_after(trusted) and holds_at_least(saved.metal, certain)
+
+  // The restart is the job from its entry on, with an approach for each operation that's done.
+  restart_steps = reference.steps(saved_text)
+  var at = planned.approach.size(), kept_from = planned.entry
+  check_approach(restart_steps[..at], saved.metal)
+  for number, (start, end) in done.filter(((start, _)) => start > trusted) {
+    expect restart_steps[at..].starts_with(steps[kept_from..start])
+    at += start - kept_from
+    bypass = restart_steps[at..][..planned.bypasses[number].approach.size()]
+    check_approach(bypass, saved.metal)
+    expect bypass.last()?.after == steps[end - 1].after
+    (at, kept_from) = (at + bypass.size, end)
+  }
+
+  expect restart_steps[at..] == steps[kept_from..]
+  saved_text
+}
+
+fn Bench.cut_by_hand(edit self, steps: [Step]) {
+  for step in steps.filter(step => step.verb == "cut") {
+    @machine.reset()
+    @run([:home, :tool(Tool { number: 1, diameter: step.before.diameter }), :spindle(1), :feed(1)])
+    (from, to) = (step.before.tip, step.after.tip)
+    @run([:rapid(Target { x: from[0], y: from[1] }), :cut(Target { z: min(from[2], to[2]) })])
+  }
+}
+
+fn check_approach(steps: [Step], metal: Grid) {
+  expect steps[0].verb == "home"
+  for step in steps[1..] {
+    (from, to) = (step.before.tip, step.after.tip)
+    if step.verb == "rapid" { expect not meets_metal(step, metal) }
+    if step.verb == "tool" { expect from == [0, 0, step.before.safe_height] }
+    if from[..2] != to[..2] { expect min(from[2], to[2]) >= step.before.safe_height }
+  }
+}
+
+type Mishap = crash(Crash) | snap(Snap)
+type Mishaps = List<Mishap> where it.size <= 3
+
+test "wherever a tool snaps, the piece comes out the same" (
+  block: Block,
+  actions: Actions,
+  first: Snap,
+  later: Mishaps,
+) {
+  (original, undisturbed) = sound_job(block, actions)
+  var bench = Bench { machine: Mill.new(job.parse(original).metal) }
+  var current = bench.snap(original, first)
+  for mishap in later {
+    current = match mishap {
+      :crash(crash) => bench.interrupt(current, crash)
+      :snap(snap) => bench.snap(current, snap)
+    }
+  }
+
+  bench.machine.reset()
+  bench.run(job.parse(current).program.commands)
+  expect bench.machine.piece == undisturbed.piece and bench.machine.state == undisturbed.state
+  expect bench.taps_begun.size == actions.count(action => action is :tap(_, _, _))
+}
+
 fn passes_check(text: Str) -> Bool {
   job.parse(text).check_runnable() catch _ { return false }
   true

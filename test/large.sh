@@ -1,5 +1,6 @@
 #!/bin/sh
-# Restarts a job of 200,000 short moves, and then one on the largest grid that's allowed.
+# Restarts a job of 200,000 short moves, and then one on the largest grid that's allowed. Then
+# it plans for a tool that broke before 20,000 threads.
 set -eu
 . "$(dirname "$0")/shop.sh"
 
@@ -43,3 +44,29 @@ restart_waves() {
 
 restart_waves long 200 0.5 100 2000
 restart_waves wide 1000 0.2 20 500
+
+awk 'BEGIN {
+  print "stock 1000 1000 20 cell 0.2 clearance 10\nhome\ntool 1 diameter 3\nspindle 100\nfeed 70"
+  for (hole = 0; hole < 20000; hole++) {
+    printf "rapid x %d y %d\n", hole % 200 * 5, int(hole / 200) * 5
+    print "unrepeatable tap\ncut z 15\ncut z 21\nend"
+  }
+}' > threads.job
+
+# Feeding each thread takes several syncs, so this writes the journal of a finished run instead.
+crc() { gzip -c | tail -c 8 | od -An -N4 -tx4 | tr -d ' '; }
+counts='sent 0000100004 confirmed 0000100004'
+mkdir threads
+{
+  echo "rejoin-journal 1 run a1 job $(wc -c < threads.job) $({ printf a1; cat threads.job; } | crc)"
+  cat threads.job
+  printf '\n%s %s\n' "$counts" "$(printf 'a1%s' "$counts" | crc)"
+} > threads/1.journal
+
+expect_exit 0 "$PROGRAM" broke 6 --journal threads
+expect_exit 4 "$PROGRAM" plan --journal threads --out rest.job
+verdicts=$(awk '$1 == "--done" { print $1, $2 }' out)
+expect_exit 0 "$PROGRAM" plan --journal threads --out rest.job $verdicts
+test "$(grep -c '^home' rest.job)" = 20001
+if grep '^unrepeatable' rest.job; then exit 1; fi
+expect_exit 0 "$PROGRAM" check rest.job

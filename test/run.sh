@@ -1,6 +1,6 @@
 #!/bin/sh
 # Mills the example with real processes, signals and files. It's stopped once and killed twice, and
-# has to come out just as it does when nothing goes wrong.
+# has to come out just as it does when nothing goes wrong. So does a piece whose tool breaks.
 set -eu
 . "$(dirname "$0")/shop.sh"
 cp "$(dirname "$0")/../examples/reel-plate.job" 1.job
@@ -30,3 +30,12 @@ finish 4.job plate
 
 cmp expected piece
 test "$(grep -c '^unrepeatable' mill.out)" = 2
+stop_mill
+
+# This journal says that the whole job was done, but the new mill's stock is uncut.
+start_mill 1.job --speed 1000
+expect_exit 0 "$PROGRAM" broke 12 --journal undisturbed
+expect_exit 4 "$PROGRAM" plan --journal undisturbed --out 5.job --redo tap-left
+expect_exit 0 "$PROGRAM" plan --journal undisturbed --out 5.job --redo tap-left --redo tap-right
+finish 5.job undisturbed
+cmp expected piece

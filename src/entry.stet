@@ -38,7 +38,7 @@ pub spec fn Operation.is_in(self, job: Program) -> Bool {
 }
 
 pub fn operations_in_doubt(fed: Job, progress: Progress) -> List<Operation> {
-  require progress.sent <= fed.program.size()
+  require progress.sent <= fed.program.size() and not fed.program.last_state().in_operation
 
   claim every start in 0..progress.sent {
     is_in_doubt(fed.program, progress, start)
@@ -49,33 +49,95 @@ pub fn operations_in_doubt(fed: Job, progress: Progress) -> List<Operation> {
     operation.is_in(fed.program) and operation.start < progress.sent
   }
 
+  claim if fed.program.states[progress.confirmed].in_operation {
+    result.first() is some(operation) and operation.start < progress.confirmed
+  }
+
   // They're in the job's order.
   claim every later in 0..result.size {
     every earlier in 0..later { result[earlier].end <= result[later].start }
   }
 
-  var first = progress.confirmed
-  while fed.program.states[first].in_operation { first -= 1 }
-
+  first = first_unended(fed.program, progress.confirmed)
   var uses = Map<Text, Int>()
-  for next in fed.program.commands[first..progress.sent] {
-    if next is :unrepeatable(name) { uses.increment(name) }
+  for index in first..progress.sent {
+    if fed.program.commands[index] is :unrepeatable(name) { uses.increment(name) }
   }
 
   var found = List<Operation>()
   for start in first..progress.sent {
+    invariant every operation in found {
+      operation.is_in(fed.program) and first <= operation.start < start
+    }
+
+    invariant every index in first..start {
+      if fed.program.commands[index] is :unrepeatable(_) {
+        any operation in found { operation.start == index }
+      }
+    }
+
+    invariant every later in 0..found.size {
+      every earlier in 0..later { found[earlier].end <= found[later].start }
+    }
+
     :unrepeatable(name) = fed.program.commands[start] else continue
-    var end = start + 1
-    while fed.program.states[end].in_operation { end += 1 }
     known_as: Text = if uses.get(name) == 1 { name } else { "{name}@{fed.lines[start]}" }
-    found.push(Operation { name: known_as, start, end })
+    found.push(Operation { name: known_as, start, end: operation_end(fed.program, start) })
   }
 
   found
 }
 
+// Returns the start of the operation that's under way after these commands, or else their count.
+fn first_unended(job: Program, confirmed: Size) -> Size {
+  require confirmed <= job.size()
+
+  claim result <= confirmed and not job.states[result].in_operation
+  claim every index in result + 1..=confirmed { job.states[index].in_operation }
+  claim every start in 0..job.commands.size {
+    if job.commands[start] is :unrepeatable(_) {
+      (start >= result) == every later in start..confirmed { job.commands[later] is not :end }
+    }
+  }
+
+  var first = confirmed
+  while job.states[first].in_operation { first -= 1 }
+
+  prove every start in 0..first {
+    if job.commands[start] is :unrepeatable(_) {
+      any later in start..first { job.commands[later] is :end }
+    }
+  } by {
+    if job.commands[start] is :unrepeatable(_) { ends_before(job, start, first) }
+  }
+
+  first
+}
+
+proof fn ends_before(job: Program, start: Int, outside: Int) {
+  require 0 <= start < outside <= job.commands.size
+  require job.commands[start] is :unrepeatable(_) and not job.states[outside].in_operation
+
+  claim any later in start..outside { job.commands[later] is :end }
+
+  if not job.states[outside - 1].in_operation and start < outside - 1 {
+    ends_before(job, start, outside - 1)
+  }
+}
+
+fn operation_end(job: Program, start: Size) -> Size {
+  require job.commands.get(start) is some(:unrepeatable(_)) and not job.last_state().in_operation
+
+  claim start < result <= job.commands.size and job.commands[result - 1] is :end
+  claim every index in start + 1..result { job.states[index].in_operation }
+
+  var end = start + 1
+  while job.states[end].in_operation { end += 1 }
+  end
+}
+
 pub fn choose(fed: Job, progress: Progress, verdicts: Verdicts) -> Choice {
-  require progress.sent <= fed.program.size()
+  require progress.sent <= fed.program.size() and not fed.program.last_state().in_operation
 
   spec in_doubt = operations_in_doubt(fed, progress)
 

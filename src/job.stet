@@ -21,6 +21,9 @@ pub type Job {
 }
   claim @metal.stock == @program.stock
   claim @lines.size == @program.commands.size
+  claim every later in 0..@lines.size {
+    every earlier in 0..later { @lines[earlier] < @lines[later] }
+  }
 
 pub data BadJob { line: Int, message: Text }
 pub data CutShort {}
@@ -54,7 +57,7 @@ pub fn parse(text: Str) -> Job {
   var parsed: Job? = none
   for index, line in text.lines() {
     invariant match parsed {
-      some(job) => job.reflects(text.lines()[..index])
+      some(job) => job.reflects(text.lines()[..index]) and job.lines.all(number => number <= index)
       none => every earlier in text.lines()[..index] { words.split(earlier).is_empty() }
     }
 
@@ -88,6 +91,8 @@ fn Job.new(block: Stock) -> Job {
 }
 
 fn Job.add_line(edit self, line: [Str], number: Int) {
+  proved require every earlier in @lines { earlier < number }
+
   if @is_complete {
     fail words.mistake("only blank lines and comments may follow `complete`")
   }
@@ -154,6 +159,8 @@ pub fn Job.describe_lines(self, start: Size, end: Size) -> Text {
 // Returns the metal that may remain once the first `confirmed` commands have run.
 pub fn Job.metal_after(self, confirmed: Size) -> Grid {
   require confirmed <= @program.commands.size
+
+  claim never panics
 
   // A cell is as high as it was at the start, unless one of the confirmed cuts went that low over
   // all of it.

@@ -96,22 +96,35 @@ pub fn latest_run(folder: Path) -> Run? {
 }
 
 fn earliest_report(folder: Path, names: [Text], number: Size, run_id: Str) -> Int? {
-  lines = names.filter_map(name => reported_line(name, number))
-  for line in lines {
-    if io.read(report_file(folder, number, line)) != journal_format.report(run_id, line).bytes {
-      fail Problem.damaged(number, "its report {report_name(number, line)} is damaged")
-    }
-  }
+  claim if succeeds { heeds_reports(result, names, number) }
 
+  lines = names.filter_map(name => reported_line(name, number))
+  for line in lines { check_report(folder, number, run_id, line) }
   lines.min()
 }
 
-// The folder was listed, and had no file of a later run. With no run, it had no run's file at all.
+fn check_report(folder: Path, number: Size, run_id: Str, line: Int) {
+  if io.read(report_file(folder, number, line)) != journal_format.report(run_id, line).bytes {
+    fail Problem.damaged(number, "its report {report_name(number, line)} is damaged")
+  }
+}
+
+// None of these files reports an earlier line of the run. With no line, none reports it at all.
+spec fn heeds_reports(broke: Int?, names: [Text], number: Size) -> Bool {
+  every line: Size {
+    if names.has("{number}.broke-{line}") { broke is some(standing) and standing <= line }
+  }
+}
+
+// The folder was listed, and had no file of a later run, and no report that the run doesn't heed.
+// With no run, it had no run's file at all.
 spec fn is_latest(run: Run?, folder: Path) -> Bool {
   any io.list_names(listed) returned names {
-    listed == folder and every number: Size {
-      if names.has("{number}.journal") { run is some(latest) and number <= latest.number }
-    }
+    listed == folder
+      and (if run is some(latest) { heeds_reports(latest.broke, names, latest.number) })
+      and every number: Size {
+        if names.has("{number}.journal") { run is some(latest) and number <= latest.number }
+      }
   }
 }
 
@@ -125,6 +138,10 @@ pub fn Journal.ended_run(self) -> Run? {
     io.sync(run_file(@folder, run.number)) returned _ and io.sync(@folder) returned _
   }
 
+  claim if succeeds and result is some(run) and run.broke is some(line) {
+    io.sync(report_file(@folder, run.number, line)) returned _
+  }
+
   run = try latest_run(@folder)
   io.sync(run_file(@folder, run.number))
   if run.broke is some(line) { io.sync(report_file(@folder, run.number, line)) }
@@ -136,6 +153,28 @@ pub fn Journal.ended_run(self) -> Run? {
 // stands already. Returns the line that stands.
 pub fn Journal.report_break(self, latest: Run, line: Int) -> Int {
   proved require latest.is_sound()
+
+  // It's refused, and saves nothing, just when no command from that line on was sent.
+  spec was_sent = any index in 0..latest.progress.sent { latest.job.lines[index] >= line }
+  claim (fails Problem) == not was_sent
+  claim if not was_sent { io.save_new never called }
+
+  // The line that stands is no later than any command from `line` on, or than an earlier report.
+  claim if succeeds {
+    (every own in latest.job.lines {
+      if own >= line { result <= own }
+    }) and (if latest.broke is some(standing) { result <= standing })
+  }
+
+  // If it's a new one, it's a command's, and has been saved.
+  claim if succeeds and latest.broke != result {
+    result >= line
+      and latest.job.lines.has(result)
+      and io.save_new(
+        report_file(@folder, latest.number, result),
+        journal_format.report(latest.id, result),
+      ) returned _
+  }
 
   index = latest.job.commands_before(line)
   if index >= latest.progress.sent { fail Problem.not_sent }
@@ -167,6 +206,10 @@ fn report_file(folder: Path, number: Size, line: Int) -> Path {
 }
 
 fn reported_line(name: Str, number: Size) -> Int? {
+  claim every line: Size {
+    if name == "{number}.broke-{line}" { result == line }
+  }
+
   (try name.strip_prefix("{number}.broke-")).to_int()
 }
 

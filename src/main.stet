@@ -170,6 +170,15 @@ fn show_status(folder: Path) {
 }
 
 fn report_break(folder: Path, line: Line) {
+  // It only answers once the report is saved, for the latest run as it was read under the lock.
+  claim before Console.print(answer) {
+    last journal.Journal.ended_run(_) returned some(latest)
+      and last journal.Journal.report_break(_, reported, number) returned standing
+      and reported == latest
+      and line.to_int() == number
+      and answer == status.lost_cuts(latest.number, standing)
+  }
+
   locked = journal.lock(folder)
   last = locked.ended_run() else fail journal.Problem.empty
   standing = locked.report_break(last, line.to_int() else fail journal.Problem.not_sent)

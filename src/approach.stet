@@ -19,6 +19,7 @@ pub fn build(metal: Grid, goal: State) -> Program {
   claim never panics
   claim if succeeds { result.stock == metal.stock and result.last_state() == goal }
   claim if succeeds { result.commands.first() == some(Command.home) }
+  claim if succeeds { sets_up(result, goal) }
   claim if succeeds {
     every index in 0..result.commands.size { is_harmless(result, index, metal, goal) }
   }
@@ -60,6 +61,62 @@ pub spec fn is_harmless(approach: Program, index: Int, metal: Grid, goal: State)
 }
 
 spec fn is_vertical(move: Sweep) -> Bool { move.from.x == move.to.x and move.from.y == move.to.y }
+
+// The program begins by going home, and giving each of the goal's settings.
+pub spec fn sets_up(way_in: Program, goal: State) -> Bool {
+  next = way_in.commands
+  after_tool = if goal.tool is none { 1 } else { 2 }
+  size = setup_size(goal)
+  size <= next.size
+    and next[0] is :home
+    and (if goal.tool is some(tool) { next[1] == :tool(tool) })
+    and next[after_tool] == :offset(goal.offset)
+    and next[after_tool + 1] == :length(goal.length)
+    and (if goal.feed is some(rate) { next[after_tool + 2] == :feed(rate) })
+    and next[size - 2] == :spindle(goal.spindle)
+    and next[size - 1] == :coolant(goal.has_coolant)
+}
+
+// The program's settings replace all those of a mill that's in the state `before`.
+pub spec fn takes_over(way_in: Program, before: State, goal: State) -> Bool {
+  sets_up(way_in, goal) and not before.in_operation and before.is_covered_by(goal)
+}
+
+spec fn setup_size(goal: State) -> Int {
+  5 + (if goal.tool is none { 0 } else { 1 }) + (if goal.feed is none { 0 } else { 1 })
+}
+
+spec fn has_part(whole: Program, at: Int, part: Program) -> Bool {
+  whole.stock == part.stock
+    and 0 <= at
+    and at + part.commands.size <= whole.commands.size
+    and every index in 0..part.commands.size { whole.commands[at + index] == part.commands[index] }
+}
+
+// In the middle of a job, the mill hasn't forgotten its settings. Once an approach has given its
+// own, it passes through the same states there as it does alone.
+pub proof fn works_in_mid_job(way_in: Program, goal: State, whole: Program, at: Int, index: Int) {
+  require has_part(whole, at, way_in) and takes_over(way_in, whole.states[at], goal)
+  require setup_size(goal) <= index <= way_in.commands.size
+
+  claim whole.states[at + index] == way_in.states[index]
+
+  if index > setup_size(goal) {
+    works_in_mid_job(way_in, goal, whole, at, index - 1)
+  } else {
+    setup_reaches(way_in, goal, way_in, 0)
+    setup_reaches(way_in, goal, whole, at)
+  }
+}
+
+proof fn setup_reaches(way_in: Program, goal: State, whole: Program, at: Int) {
+  require has_part(whole, at, way_in) and takes_over(way_in, whole.states[at], goal)
+
+  claim whole.states[at + setup_size(goal)]
+      == State { ..goal, tip: whole.stock.home(), in_operation: false } by {
+    cases setup_size(goal)
+  }
+}
 
 pub proof fn rapid_misses_metal(
   approach: Program,

@@ -22,6 +22,14 @@ spec fn leads_to(before: State, next: Command, block: Stock, after: State) -> Bo
   reached == after
 }
 
+pub proof fn later_state_covers(job: Program, earlier: Int, later: Int) {
+  require 0 <= earlier <= later <= job.commands.size
+
+  claim job.states[earlier].is_covered_by(job.states[later])
+
+  if earlier < later { later_state_covers(job, earlier, later - 1) }
+}
+
 // Nobody knows where the tool is before a program starts. The first state says that it's at home,
 // which is true as soon as the first command has run.
 pub fn Program.new(block: Stock) -> Program {

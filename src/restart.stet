@@ -35,15 +35,9 @@ pub fn plan(run: Run, verdicts: Verdicts) -> Restart {
     leads_safely_to(result.approach, run.job.program.states[result.entry], result.metal, run)
   }
 
+  // `approach.works_in_mid_job` shows that one that takes over does the same as it does alone.
   claim if succeeds {
-    every bypass in result.bypasses {
-      leads_safely_to(
-        bypass.approach,
-        run.job.program.states[bypass.operation.end],
-        result.metal,
-        run,
-      )
-    }
+    every bypass in result.bypasses { bypass.is_safe(result.metal, run) }
   }
 
   choice = entry.choose(run.job, run.trusted(), verdicts)
@@ -51,6 +45,9 @@ pub fn plan(run: Run, verdicts: Verdicts) -> Restart {
   way_in = approach_to(choice.entry, metal, run)
   var bypasses = List<Bypass>()
   for operation in choice.left_out {
+    invariant every bypass in bypasses { bypass.is_safe(metal, run) }
+
+    proof program.later_state_covers(run.job.program, operation.start, operation.end)
     bypasses.push(Bypass { operation, approach: approach_to(operation.end, metal, run) })
   }
 
@@ -79,12 +76,21 @@ fn approach_to(index: Size, metal: Grid, run: Run) -> Program {
 
 // The rules that every approach keeps.
 spec fn leads_safely_to(way_in: Program, goal: State, metal: Grid, run: Run) -> Bool {
-  way_in.last_state() == goal
+  approach.sets_up(way_in, goal)
+    and way_in.last_state() == goal
     and (every index in 0..way_in.commands.size {
       approach.is_harmless(way_in, index, metal, goal)
     })
     // The harm that must never happen, in words that don't rest on how the grid is worked out.
     and avoids_metal(way_in, run)
+}
+
+// It leads from where the job was at the operation's start to where it was at its end.
+spec fn Bypass.is_safe(self, metal: Grid, run: Run) -> Bool {
+  states = run.job.program.states
+  @operation.is_in(run.job.program)
+    and leads_safely_to(@approach, states[@operation.end], metal, run)
+    and approach.takes_over(@approach, states[@operation.start], states[@operation.end])
 }
 
 // No rapid move takes any part of the tool through a point that may still be metal.

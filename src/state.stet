@@ -31,6 +31,11 @@ pub fn State.is_above(self, block: Stock) -> Bool { @tip.z > block.top }
 
 pub fn State.can_cut(self) -> Bool { @spindle != 0 and @feed is not none }
 
+// No command takes away the tool or the feed rate, so the other state has to have its own.
+pub spec fn State.is_covered_by(self, other: State) -> Bool {
+  (@tool is none or other.tool is not none) and (@feed is none or other.feed is not none)
+}
+
 pub fn State.after(self, next: Command, block: Stock) -> State {
   // The planner and the mill both run this, so neither would notice a slip in it. These claims say
   // what README.md does, for one part of the state at a time.

@@ -37,6 +37,18 @@ pub spec fn Operation.is_in(self, job: Program) -> Bool {
     and every index in @start + 1..@end { job.states[index].in_operation }
 }
 
+// It's known by its own name, with its line too if another operation in doubt has that name.
+spec fn Operation.is_well_named(self, fed: Job, progress: Progress) -> Bool {
+  is_shared = any other in 0..progress.sent {
+    other != @start
+      and is_in_doubt(fed.program, progress, other)
+      and fed.program.commands[other] == fed.program.commands.get(@start)
+  }
+
+  fed.program.commands.get(@start) is some(:unrepeatable(own))
+    and @name == if is_shared { "{own}@{fed.lines[@start]}" } else { own }
+}
+
 pub fn operations_in_doubt(fed: Job, progress: Progress) -> List<Operation> {
   require progress.sent <= fed.program.size() and not fed.program.last_state().in_operation
 
@@ -49,6 +61,7 @@ pub fn operations_in_doubt(fed: Job, progress: Progress) -> List<Operation> {
     operation.is_in(fed.program) and operation.start < progress.sent
   }
 
+  claim every operation in result { operation.is_well_named(fed, progress) }
   claim if fed.program.states[progress.confirmed].in_operation {
     result.first() is some(operation) and operation.start < progress.confirmed
   }
@@ -59,17 +72,14 @@ pub fn operations_in_doubt(fed: Job, progress: Progress) -> List<Operation> {
   }
 
   first = first_unended(fed.program, progress.confirmed)
-  var uses = Map<Text, Int>()
-  for index in first..progress.sent {
-    if fed.program.commands[index] is :unrepeatable(name) { uses.increment(name) }
-  }
-
+  shared = shared_names(fed.program, first, progress.sent)
   var found = List<Operation>()
   for start in first..progress.sent {
     invariant every operation in found {
       operation.is_in(fed.program) and first <= operation.start < start
     }
 
+    invariant every operation in found { operation.is_well_named(fed, progress) }
     invariant every index in first..start {
       if fed.program.commands[index] is :unrepeatable(_) {
         any operation in found { operation.start == index }
@@ -81,11 +91,42 @@ pub fn operations_in_doubt(fed: Job, progress: Progress) -> List<Operation> {
     }
 
     :unrepeatable(name) = fed.program.commands[start] else continue
-    known_as: Text = if uses.get(name) == 1 { name } else { "{name}@{fed.lines[start]}" }
+    known_as: Text = if shared.has(name) { "{name}@{fed.lines[start]}" } else { name }
     found.push(Operation { name: known_as, start, end: operation_end(fed.program, start) })
   }
 
   found
+}
+
+// Returns the names that more than one of these commands gives to an operation.
+fn shared_names(job: Program, start: Size, end: Size) -> Set<Text> {
+  require start <= end <= job.size()
+
+  claim every name: Text { result.has(name) == is_used_twice(name, job, start, end) }
+
+  var seen = Set<Text>(), shared = Set<Text>()
+  for index in start..end {
+    invariant every name: Text { seen.has(name) == is_used(name, job, start, index) }
+    invariant every name: Text { shared.has(name) == is_used_twice(name, job, start, index) }
+
+    if job.commands[index] is :unrepeatable(name) and not seen.add(name) { _ = shared.add(name) }
+  }
+
+  shared
+}
+
+spec fn is_used(name: Text, job: Program, start: Int, end: Int) -> Bool {
+  any index in start..end {
+    job.commands.get(index) is some(:unrepeatable(own)) and own == name
+  }
+}
+
+spec fn is_used_twice(name: Text, job: Program, start: Int, end: Int) -> Bool {
+  any index in start..end {
+    job.commands.get(index) is some(:unrepeatable(own))
+      and own == name
+      and is_used(name, job, start, index)
+  }
 }
 
 // Returns the start of the operation that's under way after these commands, or else their count.

@@ -104,6 +104,7 @@ pub proof fn works_in_mid_job(way_in: Program, goal: State, whole: Program, at: 
   if index > setup_size(goal) {
     works_in_mid_job(way_in, goal, whole, at, index - 1)
   } else {
+    // Alone or in mid-job, the settings lead to the same state.
     setup_reaches(way_in, goal, way_in, 0)
     setup_reaches(way_in, goal, whole, at)
   }
@@ -113,9 +114,7 @@ proof fn setup_reaches(way_in: Program, goal: State, whole: Program, at: Int) {
   require has_part(whole, at, way_in) and takes_over(way_in, whole.states[at], goal)
 
   claim whole.states[at + setup_size(goal)]
-      == State { ..goal, tip: whole.stock.home(), in_operation: false } by {
-    cases setup_size(goal)
-  }
+    == State { ..goal, tip: whole.stock.home(), in_operation: false }
 }
 
 pub proof fn rapid_misses_metal(

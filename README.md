@@ -34,8 +34,44 @@ Build it with `stet build`, which writes tmp/main. Then start a mill, and kill i
 It exits with 1 for a failure, 2 for a wrong command line, 3 if a run was cut short and needs a
 restart, and 4 if the machinist has to decide.
 
+## After a broken tool
+
+A mill goes on confirming cuts after its tool has snapped, so you have to tell the journal.
+
+1. Stop the feeder, if it's still running, and wait for the mill to stop. The run may have finished.
+2. Find the first line that may not have been cut, in the job that was fed last. After a restart,
+   that's the restart's own file. If you aren't sure, choose an earlier line.
+3. Report it. Nothing from that line on counts, whichever tool did it. A line without a command
+   stands for the next command, which must have been sent. If you report again, the earliest line
+   stands.
+
+       ./rejoin broke 80 --journal plate   # run 1: cuts from line 80 on don't count
+       ./rejoin status --journal plate     # the map without those cuts, and what's in doubt
+
+4. Take the broken tool out of the workpiece, and replace it.
+5. Plan. Every unrepeatable operation that was sent and hadn't ended by that line is in doubt, even
+   if the mill confirmed it. Look at each, and give it its own verdict. Those that share a name are
+   known as `NAME@LINE`, as in `tap@17`.
+
+       ./rejoin plan --journal plate --out rest.job   # exits with 4, and asks about each one
+       ./rejoin plan --journal plate --out rest.job --done tap-right --redo tap-left
+
+6. Feed the restart. It does the lost work, with an approach from `home` in place of each later
+   operation that's done. A restart that was planned before the report is refused.
+
+       ./rejoin feed rest.job --mill 127.0.0.1:7070 --journal plate
+
+A report is a file in the journal's folder, such as `1.broke-80`, so copy the folder whole. If it's
+damaged, the journal is refused. Remove that file, and report the line in its name again.
+
 ## What it can't protect you from
 
+- **A break in an earlier run.** Only the latest run can be reported. Once a restart has been fed,
+  the cuts that its plan trusted count as made, so look at the tool before you feed one.
+- **Lost work that runs over a finished operation.** `--done` leaves out only the operation itself.
+  If a pilot hole is part of the lost work, it's drilled again, even if it has been tapped since.
+- **A report that's lost or unread.** A journal whose report has been removed looks as if it never
+  had one. An older build ignores reports, and can't read a restart that has `broke`.
 - **An old copy of a journal.** Only copy a journal once its run has ended, and then use only the
   copy. An old or partial one looks like a run that stopped early, so a restart that's both planned
   from it and fed to it can repeat an unrepeatable operation without asking.
@@ -64,13 +100,14 @@ three decimals. A job begins with its `stock` line, and its first command is `ho
 | `rapid x 9 y 0 z 2` | A fast, straight move. An axis that's left out stays where it is |
 | `cut z -4` | A straight move at the feed rate, which removes metal |
 | `unrepeatable NAME` … `end` | Commands that mustn't run twice. They begin and end above the stock |
-| `continues ID sent 48 confirmed 40` | Written by `plan`: the run that a restart follows, and how far that had got |
+| `continues ID sent 48 confirmed 40` | Written by `plan`: the run that a restart follows, and how far that had got. For a reported run, it ends with the line that stands, as in `broke 9` |
 | `metal ROW COUNT*HEIGHT …` | Written by `plan`: a row of the grid that the job starts from |
 | `complete` | Written by `plan`: the end of the file. Only blank lines and comments may follow it. A job with `continues` needs it, and any other may have it. It isn't counted or sent as a command |
 
 ## What's proved
 
-The plan, from a run that has been read into memory:
+The plan, from a run that has been read into memory. Here a command only counts as confirmed if it
+also comes before any line that the run is reported to have broken at.
 - In the grid that a restart is planned on, a cell is only lower than at the job's start if one
   confirmed cut passed over the whole of it, at least that low.
 - Each `rapid` of an approach stays above every cell that the tool could touch. So it meets no point
@@ -78,13 +115,18 @@ The plan, from a run that has been read into memory:
 - An approach only moves sideways at the safe height or above, and only changes the tool at home. A
   cut in it only goes straight down to the entry point, with that point's tool and settings.
 - An approach ends with exactly the tool, offsets, settings and position that the job had there.
+- Those rules also hold for an approach that takes an operation's place, which ends as the job was
+  at that operation's `end`. Once it has given its settings, it does just the same in the middle of
+  the job as on a mill that has forgotten everything.
 - Each command changes those as the table above says, and changes nothing else.
-- The entry point is never inside an unrepeatable operation, and never before one that was sent,
-  unless its end is unconfirmed and the machinist said to redo it.
-- The entry point skips no unconfirmed command, except in an operation that the machinist says is
+- The operations in doubt are just those that were sent and whose end is unconfirmed, in job order.
+  Each is known by its name, or as `NAME@LINE` if another of them shares it.
+- The entry point is never inside an unrepeatable operation. The plan only keeps one that was sent
+  if it's in doubt, and the machinist said to redo it.
+- The plan leaves out no unconfirmed command, except in an operation that the machinist says is
   done.
-- Working out a plan always ends, and never panics. With no verdict, it fails just when an operation
-  is in doubt. With one, it succeeds just when the verdict names that operation.
+- Working out a plan always ends, and never panics. It succeeds just when the verdicts name each
+  operation that's in doubt, and nothing else.
 
 Feeding:
 - If a file has a `continues` line, `check` only passes it, and `feed` only contacts the mill or
@@ -103,6 +145,12 @@ The journal:
 - `plan` and `feed` act on the run with the highest number in the folder, and `feed` only begins a
   run for a job that continues that one, or for a first job if there's none. It refuses a restart
   whose `continues` line counts fewer commands sent or confirmed than the journal does.
+  If the run is reported, it also refuses one whose `continues` line has no `broke`, or a later one.
+- `broke` only answers once the line that stands has been saved, or was read from the journal. That
+  line is no later than the command that you named, or than an earlier report. It saves nothing if
+  no command from your line on was sent.
+- A run is read with a line that's no later than that of any of its reports in the folder. That a
+  damaged report is refused is only tested.
 - The progress that's read from a run's file is that of a whole record, with at most one record's
   worth of bytes after it.
 - No file is removed or replaced, apart from the simulated mill's `--piece`.
@@ -123,6 +171,10 @@ The journal:
   up to four times, even in mid-move, and the simulated mill has to make the same piece. The mill
   shares the planner's code for what a command means, so both are also compared with
   src/reference.tests, which reads the job language by itself.
+- The same for a tool that snaps, in a first run or a restart, with a mix of verdicts. That's where
+  the saved text is checked to have each approach in its operation's place.
+- That no two operations in doubt are known by the same name, and which questions `plan` prints.
+- That a report survives a kill or a power cut, and that `broke` and `feed` keep each other out.
 - That every restart that `plan` saves passes `check`, and is refused once it has lost more than its
   final newline. Generated ones are cut at and inside each line, and one is cut at every byte.
 - That a run's last whole record is the one that's read, the checksums, and the journal's lock. The
@@ -135,5 +187,5 @@ The journal:
 
 ## What's checked as it runs
 
-Each time a journal is read, it's checked against its checksums and its job. The simulated mill
-checks each `rapid` against its own piece.
+Each time a journal is read, it's checked against its checksums and its job, and so are its
+reports. The simulated mill checks each `rapid` against its own piece.

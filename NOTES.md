@@ -1,7 +1,11 @@
 # Notes
 
 ## Open questions
-None.
+- Should `--from` be able to go back over an unrepeatable operation that the mill has finished? Its
+  ticket has the restart go on through the job from any earlier line, but that would run the
+  operation again, against rule 3. So such a line is refused (exit 1). An approach could take the
+  operation's place instead, but the work before it, such as a pilot hole, would then run over the
+  finished thread with nobody asked.
 
 ## What must always hold
 1. A command that was sent but not confirmed never counts as metal removed.
@@ -9,7 +13,8 @@ None.
 3. An unrepeatable operation that was sent is never run again, or left out while it's in doubt,
    without its own verdict from the machinist.
 4. The mill never gets a command that the journal on the disk doesn't know of.
-5. The job continues with the tool, offsets, settings and position that it had at the entry point.
+5. The job continues with the tool, offsets, settings and position that it had at the entry point,
+   just before the line that `plan` prints.
 6. A restart leaves out no work that's unconfirmed or reported as lost, so the part comes out as if
    nothing had happened.
 7. If a restart that `plan` saved has lost anything from its end, beyond the final newline, the mill
@@ -19,6 +24,8 @@ None.
 10. Once `broke` has answered, no cut from its line on counts as metal removed, in a map, a restart
     or a restart of that one, and the mill gets no restart whose plan trusted those cuts.
 11. An approach that takes an operation's place keeps every rule of the one that begins a restart.
+12. `--from` only moves the entry point back. It changes nothing in the journal, and neither the
+    restart's `metal` lines nor its `continues` line.
 
 ## Other rules
 - `--done` doesn't lower the grid. The restart leaves the operation out, but the grid still holds
@@ -30,11 +37,14 @@ None.
   `status`, whose counts and settings stay the true ones.
 - An operation that's under way at that point, or was sent and is about to start, decides the entry.
   Any other that was sent after it stays in its place with `--redo`, and with `--done` gives way to
-  an approach from `home` to where the job was at its `end`.
+  an approach from `home` to where the job was at its `end`. With `--from`, so does each operation
+  in doubt from that line on, even one that starts on it.
+- `--from` puts no operation in doubt, and takes none out of it. The verdicts are checked before its
+  line is, since they decide where `plan` would enter without it.
 - Operations in doubt that share a name are only known as `NAME@LINE`, and any other only as `NAME`.
   A missing verdict (exit 4) is reported before one that nobody asked for (exit 1). Giving the same
   name twice is a wrong command line (exit 2), whether or not it's in doubt.
-- A report's LINE is written in digits. It has to stand for a command that was sent, even if an
+- A LINE is written in digits. A report's has to stand for a command that was sent, even if an
   earlier report already stands.
 - Each report that moves the line earlier is a file of its own, such as `1.broke-9`. If any of the
   latest run's is damaged, or is another run's, the journal is refused. Those of earlier runs aren't
@@ -42,8 +52,9 @@ None.
 - `feed` takes a restart whose `broke` line is earlier than the one that stands, or that has one
   where the journal has no report. One that knows neither the report nor the latest counts is
   refused for the broken tool.
-- A restart backs up over one tool diameter of confirmed cutting. It enters at the latest confirmed
-  place where the tool was above the stock, or was turning and had at least that much ahead.
+- Without `--from`, a restart backs up over one tool diameter of confirmed cutting. It enters at the
+  latest confirmed place where the tool was above the stock, or was turning and had at least that
+  much ahead.
 - An unrepeatable operation that's known to be half done goes to the machinist too, since it can
   neither be repeated nor be entered in the middle.
 - A verdict also means that the tool is free. A restart begins with `home`, which would pull a tap

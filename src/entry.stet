@@ -19,6 +19,26 @@ pub type Undecided =
   | nothing_in_doubt                  // There's a verdict, but no operation for it to be about.
   | not_in_doubt(Text)                // No operation that's in doubt has this name.
 
+// Why the restart can't enter at the line that the machinist chose.
+pub type BadEntry =
+  | no_command
+  | too_late(latest_line: Int)
+  | in_operation(line: Int)
+  | cannot_cut(line: Int)
+  | repeats_operation(end_line: Int)
+
+pub fn BadEntry.message(self) -> Text {
+  match self {
+    :no_command => "the job has no command from that line on"
+    :too_late(line) => "--from only goes back, so choose line {line} or an earlier one"
+    :in_operation(line) => "line {line} can't be entered: it's inside an unrepeatable operation"
+    :cannot_cut(line) =>
+      "line {line} can't be entered: the tool is down, with its spindle stopped or no feed rate"
+    :repeats_operation(line) =>
+      "a finished unrepeatable operation would run again, so choose a line after {line}, its end"
+  }
+}
+
 // The restart keeps the job's commands from `entry` on, apart from the operations in `left_out`.
 pub data Choice { entry: Size, left_out: List<Operation> }
 
@@ -177,15 +197,18 @@ fn operation_end(job: Program, start: Size) -> Size {
   end
 }
 
-pub fn choose(fed: Job, progress: Progress, verdicts: Verdicts) -> Choice {
+// `from` is the line to enter at, if the machinist has chosen one.
+pub fn choose(fed: Job, progress: Progress, verdicts: Verdicts, from: Int? = none) -> Choice {
   require progress.sent <= fed.program.size() and not fed.program.last_state().in_operation
 
   spec in_doubt = operations_in_doubt(fed, progress)
 
   // The verdicts are accepted just when they name the operations in doubt, and nothing else.
-  claim succeeds
+  claim (not (fails Undecided))
     == (in_doubt.all(operation => verdicts.has(operation.name))
       and every name, _ in verdicts { in_doubt.any(operation => operation.name == name) })
+
+  claim if fails BadEntry(_) { from is not none }
 
   claim if succeeds {
     result.entry <= fed.program.size() and can_enter(fed.program, fed.program.states[result.entry])
@@ -225,10 +248,16 @@ pub fn choose(fed: Job, progress: Progress, verdicts: Verdicts) -> Choice {
   operations = operations_in_doubt(fed, progress)
   check_verdicts(operations, verdicts)
 
-  entry = if operations.first() is some(first) and first.start <= progress.confirmed {
+  usual = if operations.first() is some(first) and first.start <= progress.confirmed {
     if verdicts.get(first.name) == Verdict.done { first.end } else { first.start }
   } else {
     back_up(fed.program, progress.confirmed)
+  }
+
+  entry = if from is some(line) {
+    entry_at_line(fed, progress.confirmed, usual, line)
+  } else {
+    usual
   }
 
   left_out = operations.filter(operation => {
@@ -247,6 +276,27 @@ fn check_verdicts(in_doubt: [Operation], verdicts: Verdicts) {
     if in_doubt.is_empty() { fail Undecided.nothing_in_doubt }
     if not asked.has(name) { fail Undecided.not_in_doubt(name) }
   }
+}
+
+// Returns the command that a line stands for, if a restart may enter there in place of `usual`.
+fn entry_at_line(fed: Job, confirmed: Size, usual: Size, line: Int) -> Size {
+  require confirmed <= fed.program.size()
+
+  entry = fed.commands_before(line)
+  own_line = fed.lines.get(entry) else fail BadEntry.no_command
+  if entry > usual { fail BadEntry.too_late(fed.lines[usual]) }
+
+  // An operation whose end is confirmed isn't in doubt, so it has no verdict that could let it run
+  // again.
+  if fed.program.commands[..confirmed].find_last_where(next => next is :end) is some(last_end)
+      and entry <= last_end {
+    fail BadEntry.repeats_operation(fed.lines[last_end])
+  }
+
+  at = fed.program.states[entry]
+  if at.in_operation { fail BadEntry.in_operation(own_line) }
+  if not can_enter(fed.program, at) { fail BadEntry.cannot_cut(own_line) }
+  entry
 }
 
 // Going down into the stock has to be done by a cut.

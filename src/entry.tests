@@ -110,3 +110,39 @@ test "a missing verdict is asked for before a stray one is refused" {
   expect decide(5, [("tap@8", :done)]) fails :needs_machinist(_)
   expect decide(5, [("tap", :done), ("ream", :redo)]) fails :not_in_doubt(name) and name == "ream"
 }
+
+// In the sample, a command's line is two more than its index.
+fn enter(line: Int, confirmed: Size, sent: Size, verdicts: [(Text, Verdict)] = []) -> Choice {
+  choose(sample(), Progress { sent, confirmed }, Map.of_pairs(verdicts), line)
+}
+
+test "a chosen line is entered without backing up, unless it's later than the usual one" {
+  index = each(0..=7)
+  expect enter(index + 2, 9, 14).entry == index and enter(1, 9, 14).entry == 0
+  expect enter(each(10..=21), 9, 14) fails BadEntry.too_late(9)
+  expect enter(each(22, Int.max_value()), 9, 14) fails BadEntry.no_command
+}
+
+test "a chosen line can't be in the stock with the spindle stopped, or inside an operation" {
+  stopped = each(12, 13)
+  expect enter(stopped, 14, 14) fails BadEntry.cannot_cut(line) and line == stopped
+  expect enter(each(17..=19), 16, 18, [("tap", :done)]) fails BadEntry.in_operation(_)
+}
+
+test "a chosen line never leads back over an operation that has finished" {
+  confirmed = each(18, 19)
+  expect enter(each(1..=19), confirmed, 20) fails BadEntry.repeats_operation(19)
+  expect enter(20, confirmed, 20).entry == 18
+}
+
+test "an operation in doubt after a chosen line still goes by its verdict" {
+  (line, confirmed) = (each(7, 16), each(14..18))
+  expect enter(line, confirmed, 18) fails Undecided.needs_machinist(_)
+  expect enter(line, confirmed, 18, [("tap", :done)]) == Choice { entry: line - 2, left_out: [tap] }
+  expect enter(line, confirmed, 18, [("tap", :redo)]) == Choice { entry: line - 2, left_out: [] }
+}
+
+test "the verdict decides how late a chosen line may be" {
+  expect enter(20, 16, 18, [("tap", :done)]) == Choice { entry: 18, left_out: [] }
+  expect enter(20, 16, 18, [("tap", :redo)]) fails BadEntry.too_late(16)
+}

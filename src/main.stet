@@ -5,7 +5,7 @@ import io
 import net
 import settings
 import system
-import ./entry { Operation, Undecided, Verdict, Verdicts }
+import ./entry { BadEntry, Operation, Undecided, Verdict, Verdicts }
 import ./feeder
 import ./job { BadJob, CutShort }
 import ./journal
@@ -67,6 +67,7 @@ data JournalOptions {
 data PlanOptions {
   journal: cli.File,  // the folder of this workpiece's journal
   out: cli.File,      // where to save the new job
+  from: Line?,        // enter the job at this earlier line, without backing up
   done: List<Text>,   // an unrepeatable operation that's in doubt, and has been finished
   redo: List<Text>,   // one that's safe to run from its start
 } where Set.of(done + redo).size == done.size + redo.size, "give each operation only one verdict"
@@ -83,7 +84,7 @@ FeedOptions is cli.Cli { mill as "--mill HOST:PORT", journal as "--journal FOLDE
 JournalOptions is cli.Cli { journal as "--journal FOLDER" }
 
 PlanOptions is cli.Cli {
-  journal as "--journal FOLDER", done as "--done NAME", redo as "--redo NAME"
+  journal as "--journal FOLDER", from as "--from LINE", done as "--done NAME", redo as "--redo NAME"
 }
 
 MillOptions is cli.Cli { listen as "--listen HOST:PORT" }
@@ -200,14 +201,18 @@ fn PlanOptions.verdicts(self) -> Verdicts {
   verdicts
 }
 
-fn plan(folder: Path, out: Path, verdicts: Verdicts) -> Exit {
-  // What's saved is the plan for the latest run, with the machinist's own verdicts.
+// A number that's too large for an Int is past the end of any job, just as the largest Int is.
+fn PlanOptions.from_line(self) -> Int? { @from.map(line => line.to_int() else Int.max_value()) }
+
+fn plan(folder: Path, out: Path, verdicts: Verdicts, from: Int?) -> Exit {
+  // What's saved is the plan for the latest run, with the machinist's own verdicts and line.
   claim before io.save_new(path, text, _) {
     path == out
       and last journal.Journal.ended_run(_) returned some(latest)
-      and last restart.plan(interrupted, given) returned planned
+      and last restart.plan(interrupted, given, chosen) returned planned
       and interrupted == latest
       and given == verdicts
+      and chosen == from
       and text == planned.job_text(latest)
   }
 
@@ -219,7 +224,7 @@ fn plan(folder: Path, out: Path, verdicts: Verdicts) -> Exit {
     return report(:failed, "run {last.number} finished, so there's nothing to restart")
   }
 
-  planned = restart.plan(last, verdicts) catch undecided {
+  planned = restart.plan(last, verdicts, from) catch Undecided(undecided) {
     return match undecided {
       :nothing_in_doubt =>
         report(:failed, "no operation is in doubt, so leave out --done and --redo")
@@ -276,7 +281,12 @@ fn run(request: Rejoin) -> Exit {
     :feed(file, options) => return feed(file.path(), options.mill, options.journal.path())
     :status(options) => show_status(options.journal.path())
     :broke(line, options) => report_break(options.journal.path(), line)
-    :plan(options) => return plan(options.journal.path(), options.out.path(), options.verdicts())
+    :plan(options) => return plan(
+      options.journal.path(),
+      options.out.path(),
+      options.verdicts(),
+      options.from_line(),
+    )
     :mill(file, options) => return simulate_mill(file.path(), options)
   }
 
@@ -294,6 +304,7 @@ fn main() -> u8 {
     report(:failed, match e {
       BadJob(bad) => "line {bad.line}: {bad.message}"
       CutShort(_) => "the restart was cut short: it has no `complete` line. Copy or plan it again"
+      BadEntry(bad) => bad.message()
       journal.Problem(problem) => problem.message()
       Trouble(trouble) => trouble.message()
       io.Error(problem) => "{problem.unquoted()}"

@@ -107,6 +107,42 @@ test "an interrupted tap waits for the machinist" with scenarios {
   })
 }
 
+test "going back to a chosen line doesn't tap a finished thread again" with scenarios {
+  with_shop(1, mill => {
+    interrupt("job", mill, "cut z -1")
+    expect plan("--out rest --from {each(7, 17, 19, 22)}") == failure(
+      1,
+      "a finished unrepeatable operation would run again, so choose a line after 22, its end",
+    )
+
+    expect plan("--out rest --from 7 --redo tap")
+      == failure(1, "no operation is in doubt, so leave out --done and --redo")
+    expect desk().read_file("rest") is none
+
+    expect plan("--out rest --from 23").exit_code == 0 and feed("rest").exit_code == 0
+    wait(1s)
+    expect read_file("piece") == good_piece and taps(mill) == 1
+  })
+}
+
+test "going back over a tap that's in doubt waits for the machinist" with scenarios {
+  with_shop(1, mill => {
+    interrupt("job", mill, "unrepeatable tap")
+    line = each(7, 17)
+    asked = plan("--out rest --from {line}")
+    expect asked.exit_code == 4 and asked == plan("--out rest")
+    expect plan("--out rest --from 19 --done tap")
+      == failure(1, "line 19 can't be entered: it's inside an unrepeatable operation")
+
+    (verdict, total) = each(("--done", 1), ("--redo", 2))
+    expect plan("--out rest --from {line} {verdict} tap")
+      == CommandResult { stdout: "saved a job that continues run 1 from line {line}\n" }
+    expect feed("rest").exit_code == 0
+    wait(1s)
+    expect read_file("piece") == good_piece and taps(mill) == total
+  })
+}
+
 test "a restart can be restarted, and only the newest one can be fed" with scenarios {
   with_shop(1, mill => {
     interrupt("job", mill, "cut x 8")

@@ -15,18 +15,19 @@ pub data Restart { entry: Size, metal: Grid, approach: Program, bypasses: List<B
 // An approach that takes the place of an operation that comes after the entry, and is done.
 pub data Bypass { operation: Operation, approach: Program }
 
-pub fn plan(run: Run, verdicts: Verdicts) -> Restart {
+// `from` is the line to enter at, if the machinist has chosen one.
+pub fn plan(run: Run, verdicts: Verdicts, from: Int? = none) -> Restart {
   require run.progress.sent <= run.job.program.size()
   proved require run.is_sound()
 
-  // A plan can always be made, unless it's up to the machinist.
+  // A plan can always be made, unless it's up to the machinist, or their line is refused.
   claim never panics
   claim terminates
-  claim fails == (entry.choose(run.job, run.trusted(), verdicts) fails _)
+  claim fails == (entry.choose(run.job, run.trusted(), verdicts, from) fails _)
 
   claim if succeeds { run.job.is_explained(result.metal, run.trusted().confirmed) }
   claim if succeeds {
-    entry.choose(run.job, run.trusted(), verdicts) returns choice
+    entry.choose(run.job, run.trusted(), verdicts, from) returns choice
       and result.entry == choice.entry
       and result.bypasses.map(bypass => bypass.operation) == choice.left_out
   }
@@ -40,7 +41,7 @@ pub fn plan(run: Run, verdicts: Verdicts) -> Restart {
     every bypass in result.bypasses { bypass.is_safe(result.metal, run) }
   }
 
-  choice = entry.choose(run.job, run.trusted(), verdicts)
+  choice = entry.choose(run.job, run.trusted(), verdicts, from)
   metal = run.job.metal_after(run.trusted().confirmed)
   way_in = approach_to(choice.entry, metal, run)
   var bypasses = List<Bypass>()

@@ -1,7 +1,7 @@
 // Generated jobs are interrupted at generated moments, and are judged by the simulated mill and by
 // the reference.
 import ./command { Command, Target, Tool }
-import ./entry { Verdict }
+import ./entry { BadEntry, Verdict }
 import ./job
 import ./mill { Mill }
 import ./progress { Progress }
@@ -84,8 +84,8 @@ fn sound_job(block: Block, actions: [Action]) -> (Text, Mill) {
 }
 
 // The mill got `ahead` commands further than the journal knows, and perhaps halfway through one
-// more.
-data Crash { confirmed: u8, ahead: u8, is_mid_move: Bool }
+// more. `back` is how many lines the machinist would like to go back by.
+data Crash { confirmed: u8, ahead: u8, is_mid_move: Bool, back: u8? }
 type Crashes = List<Crash> where 1 <= it.size <= 4
 
 type Bench { machine: Mill, taps_begun: Set<Text> = Set() }
@@ -103,6 +103,31 @@ fn Bench.stop_halfway(edit self, to: Point) {
   @run([:offset(Point { x: 0, y: 0, z: 0 }), :length(0), :cut(middle)])
 }
 
+// Plans from a line that's some way before the usual one, or just after it. If the reference says
+// that the line has to be refused, this checks that it is, and returns the usual plan.
+fn plan_going_back(run: Run, text: Str, verdicts: Verdicts, back: u8?) -> Restart {
+  usual = plan(run, verdicts)
+  distance = back else return usual
+  latest = run.job.lines.get(usual.entry) else text.lines().size
+  line = latest + 1 - Int(distance) % (latest + 1)
+  steps = reference.steps(text)
+  index = if line == 1 { 0 } else { reference.steps(text.lines()[..line - 1].join("\n")).size }
+  may_enter = index <= usual.entry
+    and steps.get(index) is some(Step { before: at, .. })
+    and at.operation is none
+    and (at.tip[2] > at.top or (at.spindle != 0 and at.feed != 0))
+    and every later in index..run.trusted().confirmed { steps[later].verb != "end" }
+
+  if not may_enter {
+    expect plan(run, verdicts, line) fails BadEntry(_)
+    return usual
+  }
+
+  planned = plan(run, verdicts, line)
+  expect planned.entry == index and planned.metal == usual.metal
+  planned
+}
+
 // Runs a job up to a crash, and returns the text of its restart.
 fn Bench.interrupt(edit self, text: Str, crash: Crash) -> Text {
   current = job.parse(text)
@@ -116,31 +141,30 @@ fn Bench.interrupt(edit self, text: Str, crash: Crash) -> Text {
   @run(commands[confirmed..ran])
 
   // The machinist finishes an operation that the mill has begun, and has it redone otherwise.
-  var verdicts = Map<Text, Verdict>()
+  var verdicts = Map<Text, Verdict>(), done = List<(Int, Int)>()
   progress = Progress { sent, confirmed }
   if entry.operations_in_doubt(current, progress) is [operation] {
     verdicts[operation.name] = if ran > operation.start { :done } else { :redo }
+    if ran > operation.start { done.push((operation.start, operation.end)) }
     if operation.start < ran < operation.end { @run(commands[ran..operation.end]) }
   } else if crash.is_mid_move and ran < sent and commands[ran] is :cut(_) {
     @stop_halfway(current.program.states[ran + 1].tip)
   }
 
   run = Run { number: 1, id: "a1", job: current, progress }
-  planned = plan(run, verdicts)
+  planned = plan_going_back(run, text, verdicts, crash.back)
   saved_text = planned.job_text(run)
   saved = job.parse(saved_text)
   expect saved_text.ends_with("\ncomplete\n") and saved_text.count("complete") == 1
   expect saved.metal == planned.metal and saved.continues == "a1"
-  expect saved.program.commands == planned.approach.commands + commands[planned.entry..]
-  expect saved.program.states[planned.approach.size()..] == current.program.states[planned.entry..]
-  expect holds_at_least(saved.metal, certain)
-
-  steps = reference.steps(saved_text)
-  expect steps[planned.approach.size()..] == reference.steps(text)[planned.entry..]
-  for step in steps[..planned.approach.size()] {
-    if step.verb == "rapid" { expect not meets_metal(step, saved.metal) }
+  if done.all(((start, _)) => start < planned.entry) {
+    expect saved.program.commands == planned.approach.commands + commands[planned.entry..]
+    expect saved.program.states[planned.approach.size()..]
+      == current.program.states[planned.entry..]
   }
 
+  expect holds_at_least(saved.metal, certain)
+  check_restart(planned, saved_text, reference.steps(text), done)
   saved_text
 }
 
@@ -188,7 +212,7 @@ test "however a job is interrupted, the piece comes out the same" (
 
 // The tool snapped in command `lost`, and the mill went on confirming. The machinist finishes the
 // operations whose bits are set in `by_hand`, and any that the mill had begun.
-data Snap { confirmed: u8, lost: u8, by_hand: u8 }
+data Snap { confirmed: u8, lost: u8, by_hand: u8, back: u8? }
 
 // Runs a job up to where its tool snaps, and returns the text of its restart.
 fn Bench.snap(edit self, text: Str, snap: Snap) -> Text {
@@ -221,18 +245,27 @@ fn Bench.snap(edit self, text: Str, snap: Snap) -> Text {
 
   progress = Progress { sent, confirmed }
   run = Run { number: 1, id: "a1", job: current, progress, broke: current.lines[lost] }
-  planned = plan(run, verdicts)
+  planned = plan_going_back(run, text, verdicts, snap.back)
   saved_text = planned.job_text(run)
   saved = job.parse(saved_text)
   saved.check_runnable()
   expect journal.next_run_number(run, saved) == 2 and saved.planned_at == progress
   expect saved.metal == current.metal_after(trusted) and holds_at_least(saved.metal, certain)
+  if snap.back is none {
+    expect done.all(((start, _)) => (start >= planned.entry) == (start > trusted))
+  }
 
-  // The restart is the job from its entry on, with an approach for each operation that's done.
+  check_restart(planned, saved_text, steps, done)
+  saved_text
+}
+
+// The restart is the job from its entry on, with an approach for each operation that's done.
+fn check_restart(planned: Restart, saved_text: Str, steps: [Step], done: [(Int, Int)]) {
+  saved = job.parse(saved_text)
   restart_steps = reference.steps(saved_text)
   var at = planned.approach.size(), kept_from = planned.entry
   check_approach(restart_steps[..at], saved.metal)
-  for number, (start, end) in done.filter(((start, _)) => start > trusted) {
+  for number, (start, end) in done.filter(((start, _)) => start >= planned.entry) {
     expect restart_steps[at..].starts_with(steps[kept_from..start])
     at += start - kept_from
     bypass = restart_steps[at..][..planned.bypasses[number].approach.size()]
@@ -242,7 +275,6 @@ fn Bench.snap(edit self, text: Str, snap: Snap) -> Text {
   }
 
   expect restart_steps[at..] == steps[kept_from..]
-  saved_text
 }
 
 fn Bench.cut_by_hand(edit self, steps: [Step]) {

@@ -36,6 +36,9 @@ restart_waves() {
   interrupt 1.job part KILL 'coolant on' 137
   expect_exit 0 "$PROGRAM" status --journal part
   expect_exit 0 "$PROGRAM" plan --journal part --out 2.job
+  expect_exit 0 "$PROGRAM" plan --journal part --out all.job --from 1
+  grep -E '^(continues|metal)' 2.job > known
+  grep -E '^(continues|metal)' all.job | cmp - known
   finish 2.job part
   cmp expected piece
   stop_mill

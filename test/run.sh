@@ -1,6 +1,7 @@
 #!/bin/sh
 # Mills the example with real processes, signals and files. It's stopped once and killed twice, and
-# has to come out just as it does when nothing goes wrong. So does a piece whose tool breaks.
+# has to come out just as it does when nothing goes wrong. So do a piece whose tool breaks, and one
+# whose recess is taken again from its start.
 set -eu
 . "$(dirname "$0")/shop.sh"
 cp "$(dirname "$0")/../examples/reel-plate.job" 1.job
@@ -38,4 +39,14 @@ expect_exit 0 "$PROGRAM" broke 12 --journal undisturbed
 expect_exit 4 "$PROGRAM" plan --journal undisturbed --out 5.job --redo tap-left
 expect_exit 0 "$PROGRAM" plan --journal undisturbed --out 5.job --redo tap-left --redo tap-right
 finish 5.job undisturbed
+cmp expected piece
+stop_mill
+
+start_mill 1.job --speed 20
+interrupt 1.job again KILL 'cut x 14' 137
+cp -R again before
+expect_exit 0 "$PROGRAM" plan --journal again --out 6.job --from 8
+grep -q 'from line 9$' out
+diff -r before again
+finish 6.job again
 cmp expected piece

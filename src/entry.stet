@@ -208,7 +208,14 @@ pub fn choose(fed: Job, progress: Progress, verdicts: Verdicts, from: Int? = non
     == (in_doubt.all(operation => verdicts.has(operation.name))
       and every name, _ in verdicts { in_doubt.any(operation => operation.name == name) })
 
-  claim if fails BadEntry(_) { from is not none }
+  // Only a chosen line can be refused as well. If it's allowed, the restart enters just there.
+  spec latest = usual_entry(fed.program, progress.confirmed, in_doubt, verdicts)
+  claim if not (fails Undecided) and from is none { succeeds and result.entry == latest }
+  claim if not (fails Undecided) and from is some(line) {
+    succeeds == may_go_back_to(fed.commands_before(line), fed.program, progress.confirmed, latest)
+  }
+
+  claim if succeeds and from is some(line) { result.entry == fed.commands_before(line) }
 
   claim if succeeds {
     result.entry <= fed.program.size() and can_enter(fed.program, fed.program.states[result.entry])
@@ -248,12 +255,7 @@ pub fn choose(fed: Job, progress: Progress, verdicts: Verdicts, from: Int? = non
   operations = operations_in_doubt(fed, progress)
   check_verdicts(operations, verdicts)
 
-  usual = if operations.first() is some(first) and first.start <= progress.confirmed {
-    if verdicts.get(first.name) == Verdict.done { first.end } else { first.start }
-  } else {
-    back_up(fed.program, progress.confirmed)
-  }
-
+  usual = usual_entry(fed.program, progress.confirmed, operations, verdicts)
   entry = if from is some(line) {
     entry_at_line(fed, progress.confirmed, usual, line)
   } else {
@@ -278,9 +280,30 @@ fn check_verdicts(in_doubt: [Operation], verdicts: Verdicts) {
   }
 }
 
+// Where the restart enters if no line is chosen.
+fn usual_entry(job: Program, confirmed: Size, in_doubt: [Operation], verdicts: Verdicts) -> Size {
+  if in_doubt.first() is some(first) and first.start <= confirmed {
+    if verdicts.get(first.name) == Verdict.done { first.end } else { first.start }
+  } else {
+    back_up(job, confirmed)
+  }
+}
+
+// There's a command here, no later than the usual entry. The tool can be brought to it, and no
+// operation has finished since.
+spec fn may_go_back_to(index: Int, job: Program, confirmed: Int, usual: Int) -> Bool {
+  0 <= index < job.commands.size
+    and index <= usual
+    and can_enter(job, job.states[index])
+    and every later in index..confirmed { job.commands.get(later) is not some(:end) }
+}
+
 // Returns the command that a line stands for, if a restart may enter there in place of `usual`.
 fn entry_at_line(fed: Job, confirmed: Size, usual: Size, line: Int) -> Size {
   require confirmed <= fed.program.size()
+
+  claim succeeds == may_go_back_to(fed.commands_before(line), fed.program, confirmed, usual)
+  claim if succeeds { result == fed.commands_before(line) }
 
   entry = fed.commands_before(line)
   own_line = fed.lines.get(entry) else fail BadEntry.no_command

@@ -218,6 +218,18 @@ fn plan(folder: Path, out: Path, verdicts: Verdicts, from: Int?) -> Exit {
 
   claim if succeeds and result is :done { io.save_new returned _ }
 
+  // It writes no other file, so the journal stays as it was.
+  claim never uses files except [files.read, io.lock, io.sync, io.save_new]
+
+  // The line that it prints is the plan's own.
+  claim if succeeds and result is :done {
+    last journal.Journal.ended_run(_) returned some(latest)
+      and last restart.plan returned planned
+      and Console.print(
+        "saved a job that continues run {latest.number} from {planned.place(latest)}"
+      ) called
+  }
+
   locked = journal.lock(folder)
   last = locked.ended_run() else fail journal.Problem.empty
   if last.trusted().confirmed == last.job.program.size() {

@@ -26,6 +26,9 @@ pub fn plan(run: Run, verdicts: Verdicts, from: Int? = none) -> Restart {
   claim fails == (entry.choose(run.job, run.trusted(), verdicts, from) fails _)
 
   claim if succeeds { run.job.is_explained(result.metal, run.trusted().confirmed) }
+
+  // The grid is the same wherever the restart enters.
+  claim if succeeds { result.metal == run.job.metal_after(run.trusted().confirmed) }
   claim if succeeds {
     entry.choose(run.job, run.trusted(), verdicts, from) returns choice
       and result.entry == choice.entry
@@ -129,6 +132,8 @@ proof fn harmless_approach_avoids_metal(way_in: Program, metal: Grid, run: Run) 
 
 // Says where the restart enters the job that was interrupted.
 pub fn Restart.place(self, run: Run) -> Text {
+  claim if @entry < run.job.lines.size { result == "line {run.job.lines[@entry]}" }
+
   if run.job.lines.get(@entry) is some(line) { "line {line}" } else { "the end" }
 }
 

@@ -34,6 +34,28 @@ Build it with `stet build`, which writes tmp/main. Then start a mill, and kill i
 It exits with 1 for a failure, 2 for a wrong command line, 3 if a run was cut short and needs a
 restart, and 4 if the machinist has to decide.
 
+## Going back to a line that you choose
+
+`plan` backs up one tool diameter and comes straight down in the cut, which can mark a finished
+wall. To take the whole pass again, give it the line to enter at, in the job that was fed last.
+After a restart, that's the restart's own file.
+
+    ./rejoin plan --journal plate --out pass.job --from 8
+    # saved a job that continues run 1 from line 9
+
+A line without a command stands for the next command. The restart doesn't back up from there, and
+has the usual approach. Cuts that count without `--from` still count, even if they come after that
+line. The journal isn't changed, so you can plan again from another line. It works after a broken
+tool's report too. Operations that are in doubt need their verdicts as usual, and one that's done
+gives way to an approach from `home`.
+
+`plan` says why, saves nothing and exits with 1 if the line:
+- is later than where it would enter without `--from`, or has no command from there on.
+- is inside an unrepeatable operation, or has the tool at or below the top of the stock with the
+  spindle stopped or no feed rate.
+- is at or before the `end` of an unrepeatable operation that has finished and isn't in doubt,
+  which would then run again. Choose a line after that.
+
 ## After a broken tool
 
 A mill goes on confirming cuts after its tool has snapped, so you have to tell the journal.
@@ -69,7 +91,8 @@ damaged, the journal is refused. Remove that file, and report the line in its na
 - **A break in an earlier run.** Only the latest run can be reported. Once a restart has been fed,
   the cuts that its plan trusted count as made, so look at the tool before you feed one.
 - **Lost work that runs over a finished operation.** `--done` leaves out only the operation itself.
-  If a pilot hole is part of the lost work, it's drilled again, even if it has been tapped since.
+  If a pilot hole is part of the lost work, or `--from` goes back over it, it's drilled again, even
+  if it has been tapped since.
 - **A report that's lost or unread.** A journal whose report has been removed looks as if it never
   had one. An older build ignores reports, and can't read a restart that has `broke`.
 - **An old copy of a journal.** Only copy a journal once its run has ended, and then use only the
@@ -125,8 +148,12 @@ also comes before any line that the run is reported to have broken at.
   if it's in doubt, and the machinist said to redo it.
 - The plan leaves out no unconfirmed command, except in an operation that the machinist says is
   done.
+- With a chosen line, the entry point is the first command from that line on, and `plan` prints that
+  command's line. The grid is the same as without it.
 - Working out a plan always ends, and never panics. It succeeds just when the verdicts name each
-  operation that's in doubt, and nothing else.
+  operation that's in doubt, and nothing else, and any chosen line is allowed. It's allowed if it
+  stands for a command that's no later than the usual entry point and outside any operation, where
+  the tool is above the stock or can cut, and no operation's `end` is confirmed from there on.
 
 Feeding:
 - If a file has a `continues` line, `check` only passes it, and `feed` only contacts the mill or
@@ -153,7 +180,8 @@ The journal:
   damaged report is refused is only tested.
 - The progress that's read from a run's file is that of a whole record, with at most one record's
   worth of bytes after it.
-- No file is removed or replaced, apart from the simulated mill's `--piece`.
+- No file is removed or replaced, apart from the simulated mill's `--piece`. The only one that
+  `plan` writes is its `--out`.
 
 ## Where the proofs stop
 
@@ -173,6 +201,8 @@ The journal:
   src/reference.tests, which reads the job language by itself.
 - The same for a tool that snaps, in a first run or a restart, with a mix of verdicts. That's where
   the saved text is checked to have each approach in its operation's place.
+- The same for restarts that go back to a chosen line. Reading `--from`, the reasons for refusing
+  it, and that it leaves the saved `continues` and `metal` lines as they were, are tested too.
 - That no two operations in doubt are known by the same name, and which questions `plan` prints.
 - That a report survives a kill or a power cut, and that `broke` and `feed` keep each other out.
 - That every restart that `plan` saves passes `check`, and is refused once it has lost more than its

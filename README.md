@@ -129,69 +129,73 @@ three decimals. A job begins with its `stock` line, and its first command is `ho
 
 ## What's proved
 
-The plan, from a run that has been read into memory. Here a command only counts as confirmed if it
-also comes before any line that the run is reported to have broken at.
-- In the grid that a restart is planned on, a cell is only lower than at the job's start if one
-  confirmed cut passed over the whole of it, at least that low.
-- Each `rapid` of an approach stays above every cell that the tool could touch. So it meets no point
-  that was metal at the job's start, unless a confirmed cut has been through that point.
-- An approach only moves sideways at the safe height or above, and only changes the tool at home. A
-  cut in it only goes straight down to the entry point, with that point's tool and settings.
+These rules are about the plan before it's saved. That the saved file says the same is only tested,
+like the other gaps in the next section. In the rules for a plan, a command from a broken tool's
+reported line on counts as unconfirmed.
+
+The metal and the approach:
+- The plan's grid only lowers a cell if one confirmed cut passed over all of it, at least that low.
+- Each `rapid` of an approach stays above every cell that the tool could touch. So it meets no metal
+  that was there at the job's start and that no confirmed cut has removed.
+- After its `home`, an approach only moves sideways at the safe height or above, and only changes
+  the tool at home. It only cuts straight down to the entry point, with the job's tool and settings.
 - An approach ends with exactly the tool, offsets, settings and position that the job had there.
-- Those rules also hold for an approach that takes an operation's place, which ends as the job was
-  at that operation's `end`. Once it has given its settings, it does just the same in the middle of
-  the job as on a mill that has forgotten everything.
-- Each command changes those as the table above says, and changes nothing else.
-- The operations in doubt are just those that were sent and whose end is unconfirmed, in job order.
-  Each is known by its name, or as `NAME@LINE` if another of them shares it.
-- The entry point is never inside an unrepeatable operation. The plan only keeps one that was sent
-  if it's in doubt, and the machinist said to redo it.
-- The plan leaves out no unconfirmed command, except in an operation that the machinist says is
-  done.
-- With a chosen line, the entry point is the first command from that line on, and `plan` prints that
+  Each command changes those as the table above says, and in no other way.
+- The same holds for an approach that takes an operation's place. It gives all its own settings, so
+  none is left over from the work before it, and it ends as the job was at that operation's `end`.
+
+What's run again, and what's left out:
+- The plan leaves out no unconfirmed command, except in an operation that you say is `--done`.
+- An unrepeatable operation is in doubt just when it was sent and its `end` is unconfirmed. Those in
+  doubt come in job order, each by its name, or as `NAME@LINE` if two of them share it.
+- The plan only repeats an operation that was sent if it's in doubt, and you say `--redo`. It never
+  enters in the middle of one.
+- Working out a plan always ends, and never panics. It succeeds just when your verdicts name every
+  operation in doubt and nothing else, and any `--from` line is allowed.
+- With `--from`, the plan enters at the first command from that line on, and `plan` prints that
   command's line. The grid is the same as without it.
-- Working out a plan always ends, and never panics. It succeeds just when the verdicts name each
-  operation that's in doubt, and nothing else, and any chosen line is allowed. It's allowed if it
-  stands for a command that's no later than the usual entry point and outside any operation, where
-  the tool is above the stock or can cut, and no operation's `end` is confirmed from there on.
+- A `--from` line is allowed just when it has such a command, and all of these hold:
+  - It's no later than where the plan would enter without `--from`.
+  - It isn't inside an unrepeatable operation, and no operation's `end` is confirmed from there on.
+  - The tool is above the stock there, or is turning and has a feed rate.
 
 Feeding:
-- If a file has a `continues` line, `check` only passes it, and `feed` only contacts the mill or
-  begins a run, if its last line is `complete`, apart from blank lines and comments. That `plan`
-  writes this line just once, at the very end, is only tested.
-- Commands are sent only after a record that counts them has been added to the journal and synced.
-  The start of an unrepeatable operation is recorded twice.
-- A run sends its job's commands in order, and sends none twice and skips none. That job is the one
-  that the journal has a copy of. `feed` only reports it finished if all of it was confirmed.
-- The rule for what to send next gives a feeder that's stopping only the rest of an unrepeatable
-  operation. That a signal makes it stop is only tested.
-- The journal only counts a command as confirmed once a `done` reply for it has been read. The
-  simulated mill only gives that reply for a command that it has run without an alarm.
+- A file that has a `continues` line but doesn't end with `complete`, comments aside, fails `check`.
+  It reaches neither the mill nor the journal. That `plan` writes `complete` just once, at the very
+  end, is only tested.
+- A command is only sent once the journal's record of it has been synced to the disk. The start of
+  an unrepeatable operation is recorded twice.
+- A run sends the job that the journal has a copy of, in order, with no command skipped or sent
+  twice. `feed` only reports it finished if all of it was confirmed.
+- The journal only counts a command as confirmed once the mill has said that it's done. The
+  simulated mill only says so of a command that it has run without an alarm.
+- The rule for stopping allows no more to be sent than the rest of an unrepeatable operation. That
+  `feed` follows this rule after a signal is only tested.
 
 The journal:
-- `plan` and `feed` act on the run with the highest number in the folder, and `feed` only begins a
-  run for a job that continues that one, or for a first job if there's none. It refuses a restart
-  whose `continues` line counts fewer commands sent or confirmed than the journal does.
-  If the run is reported, it also refuses one whose `continues` line has no `broke`, or a later one.
-- `broke` only answers once the line that stands has been saved, or was read from the journal. That
-  line is no later than the command that you named, or than an earlier report. It saves nothing if
-  no command from your line on was sent.
-- A run is read with a line that's no later than that of any of its reports in the folder. That a
-  damaged report is refused is only tested.
-- The progress that's read from a run's file is that of a whole record, with at most one record's
-  worth of bytes after it.
+- `plan` and `feed` act on the latest run, which has the highest number in the folder. `feed` only
+  takes a restart of that run, or a first job if there's no run yet.
+- `feed` refuses a restart that's out of date: its `continues` line counts fewer commands sent or
+  confirmed than the journal does, or lacks a `broke` line as early as the run's report.
+- `broke` only answers once the journal holds a report that covers every command from your line on,
+  and all that any earlier report did. It saves nothing if no command from your line on was sent.
+- When a run is read, none of its reports in the folder is overlooked. That a damaged one is refused
+  is only tested.
+- A run's progress is read from a whole record, and at most one record's worth of the file's end is
+  ignored.
 - No file is removed or replaced, apart from the simulated mill's `--piece`. The only one that
   `plan` writes is its `--out`.
 
 ## Where the proofs stop
 
-- They take a job as it was parsed, with the grid in its `metal` lines, and they end at the plan
-  in memory. Reading a job's text, and writing a command or a restart as text, are only tested. The
-  one exception is the rule on `complete`, which takes a file as it was split into lines and words.
+- Reading and writing text is only tested, apart from the rule on `complete`. That means reading a
+  job, with its line numbers and its `metal` and `continues` lines, and writing a restart or a
+  command for the mill.
+- So is reading the command line, with its verdicts and line numbers.
 - An approach begins with its only `home`, which is taken to be safe, as is a tool change there. The
   job's own moves after the entry point are kept as written, and nothing is proved of them.
-- Of the disk and the network, they cover which calls are made, with what and in what order. What
-  survives a crash, and how replies are split into lines, are only tested.
+- For the disk and the network, the proofs cover what the program asks for, and in what order. What
+  survives a crash, and how the mill's replies are split into lines, are only tested.
 
 ## What's only tested
 
@@ -212,8 +216,9 @@ The journal:
   that race each other, a mill that talks nonsense, and a dozen restarts of one piece.
 - That cuts do lower the grid, and how far a restart backs up.
 - `status`, signals, and how the simulated mill cuts, crashes and keeps time.
-- The scripts in test/ kill the built program, on the example and on large jobs. Planning a restart
-  of a million moves took about 8 s and 190 MB.
+- The scripts in test/ kill the built program, on the example and on large jobs. Timed by hand,
+  planning a restart of a million short moves on the largest grid took about 12 s and 910 MB. Long
+  diagonal cuts on that grid can take minutes.
 
 ## What's checked as it runs
 

@@ -3,7 +3,10 @@ import server/scenarios { CommandResult, HostProcess, becomes_true, read_file, w
 import ./job
 import ./journal_format
 import ./progress { Progress }
-import ./shop { desk, failure, feed, plan, sample_job, start_feeding, wait_for_command, with_shop }
+import ./shop {
+  desk, failure, feed, interrupt, plan, sample_job, start_feeding, taps, wait_for_command,
+  with_shop,
+}
 
 // What the sample job makes when nothing goes wrong.
 const good_piece = """
@@ -19,17 +22,6 @@ const good_piece = """
   metal 9 15*5 4*4 1*5
 
   """
-
-// Cuts the computer's power just after the mill has run a command, and lets the mill run dry.
-fn interrupt(job_file: Str, mill: HostProcess, after: Str) {
-  _ = start_feeding(job_file)
-  wait_for_command(mill, after)
-  desk().power_loss()
-  wait(1m)
-}
-
-// How many times the tap has gone into its hole.
-fn taps(mill: HostProcess) -> Int { mill.stdout().count("cut z -4.5\n") }
 
 fn out_of_turn() -> CommandResult {
   failure(

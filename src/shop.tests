@@ -77,3 +77,14 @@ pub fn wait_for_command(mill: HostProcess, command: Str) {
 
   wait(100ms)
 }
+
+// Cuts the computer's power just after the mill has run a command, and lets the mill run dry.
+pub fn interrupt(job_file: Str, mill: HostProcess, after: Str) {
+  _ = start_feeding(job_file)
+  wait_for_command(mill, after)
+  desk().power_loss()
+  wait(1m)
+}
+
+// How many times the tap has gone into its hole.
+pub fn taps(mill: HostProcess) -> Int { mill.stdout().count("cut z -4.5\n") }

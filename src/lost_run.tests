@@ -1,12 +1,21 @@
 // A run's file is damaged, or is taken out of the journal.
-import server/scenarios { CommandResult }
-import ./shop { broke, desk, failure, feed, interrupt, plan, taps, with_shop }
+import server/scenarios { CommandResult, wait }
+import ./journal_format
+import ./shop {
+  broke, desk, failure, feed, interrupt, plan, sample_job, start_feeding, taps, with_shop,
+}
 
 fn status() -> CommandResult { desk().run_command("status --journal part") }
 
 fn take_out(run: Int) -> List<u8> {
   desk().edit_disk(disk => disk.files.swap_remove("part/{run}.journal"))
     else panic("the run was saved")
+}
+
+fn journal_files() -> List<(Text, List<u8>)> {
+  desk().edit_disk(disk => {
+    disk.files.map((path, bytes) => (path, bytes)).filter(((path, _)) => path.starts_with("part/"))
+  })
 }
 
 fn missing(run: Int) -> CommandResult {
@@ -23,5 +32,81 @@ test "setting a finished restart aside doesn't tap its thread again" with scenar
     _ = feed("third")
     expect taps(mill) == 1
     expect planned == missing(2)
+  })
+}
+
+// Plans whatever the latest run has left, and returns what was printed and saved.
+fn plan_rest(out: Str) -> (CommandResult, Text?) {
+  var planned = plan("--out {out}")
+  if planned.exit_code == 4 { planned = plan("--out {out} --done tap") }
+  (planned, desk().read_file(out))
+}
+
+// A run's feeder is killed after so many seconds, unless it has finished. Later on, the run's file
+// may be lost.
+data Fate { seconds: Seconds, is_lost: Bool }
+type Seconds = Int where 1 <= it <= 25
+type Restarts = List<Fate> where 1 <= it.size <= 3
+
+test "whichever runs are lost, the journal answers as before or names the latest" (
+  first: Fate,
+  restarts: Restarts,
+) with scenarios {
+  with_shop(1, mill => {
+    var next = "job", lost = List<Int>(), latest = 0
+    for fate in [first] + restarts {
+      feeding = start_feeding(next)
+      if feeding.wait_for_exit(1s * fate.seconds) is none { feeding.signal(:kill) }
+      wait(1m)
+      latest += 1
+      if fate.is_lost { lost.push(latest) }
+      next = "after-{latest}"
+      if plan_rest(next).1 is none { break }
+    }
+
+    // The first run isn't a restart.
+    if latest == 1 { return }
+
+    answers = (status(), plan_rest("before"))
+    taken = lost.map(run => take_out(run))
+    if lost.has(latest) {
+      (files, heard) = (journal_files(), mill.stderr())
+      refusal = missing(latest)
+      expect status() == refusal and plan_rest("refused") == (refusal, none)
+      expect broke("2") == refusal and feed("job") == refusal
+      for run in 1..latest { expect feed("after-{run}") == refusal }
+      expect journal_files() == files and mill.stderr() == heard
+
+      desk().write_file("part/{latest}.journal", taken[taken.size - 1])
+    }
+
+    expect (status(), plan_rest("after")) == answers
+  })
+}
+
+test "whatever fails, a restart that the mill has run any of can't be lost unnoticed"
+    with scenarios {
+  with_shop(20, mill => {
+    desk().write_file("part/1.journal", journal_format.beginning("a1", sample_job))
+    expect plan("--out second").exit_code == 0
+    _ = simulate(() => feed("second"))
+    wait(1m)
+    desk().power_loss()
+    if mill.stdout() == "" {
+      expect status().exit_code == 0
+    } else {
+      _ = take_out(2)
+      expect status() == missing(2)
+    }
+  })
+}
+
+test "an earlier run's file can't stand in for a restart's" with scenarios {
+  with_shop(1, mill => {
+    interrupt("job", mill, "cut x 8")
+    expect plan("--out second").exit_code == 0 and feed("second").exit_code == 0
+    desk().write_file("part/2.journal", take_out(1))
+    expect plan("--out third")
+      == failure(1, "2.journal isn't the run that the mill was sent, so put that one back")
   })
 }

@@ -1,11 +1,7 @@
 # Notes
 
 ## Open questions
-- Should `--from` be able to go back over an unrepeatable operation that the mill has finished? Its
-  ticket has the restart go on through the job from any earlier line, but that would run the
-  operation again, against rule 3. So such a line is refused (exit 1). An approach could take the
-  operation's place instead, but the work before it, such as a pilot hole, would then run over the
-  finished thread with nobody asked.
+None.
 
 ## What must always hold
 1. A command that was sent but not confirmed never counts as metal removed.
@@ -20,12 +16,15 @@
 7. If a restart that `plan` saved has lost anything from its end, beyond the final newline, the mill
    gets none of it and the journal gains no run.
 8. Every restart that `plan` saves passes `check`.
-9. A journal that an older build could open still opens, with the same status and entry point.
+9. A journal that an older build wrote and could open still opens, with the same status and entry
+   point.
 10. Once `broke` has answered, no cut from its line on counts as metal removed, in a map, a restart
     or a restart of that one, and the mill gets no restart whose plan trusted those cuts.
 11. An approach that takes an operation's place keeps every rule of the one that begins a restart.
 12. `--from` only moves the entry point back. It changes nothing in the journal, and neither the
     restart's `metal` lines nor its `continues` line.
+13. Losing the latest restart's file from the journal never makes an unrepeatable operation run
+    again unasked, unless that restart has no marker.
 
 ## Other rules
 - `--done` doesn't lower the grid. The restart leaves the operation out, but the grid still holds
@@ -78,9 +77,11 @@
 - A journal takes a job without `continues` only as its first run, and after that only a restart of
   its latest run. A `continues` line with no counts stands for counts of 0. A job that the mill
   refuses at the start leaves no run.
-- The latest run is the highest number that's followed by `.journal`. Apart from its reports, other
-  files in the folder are ignored. If that run is damaged, the journal is refused, and an earlier
-  run is never used.
+- The latest run is the highest number in a name such as `2.journal` or `fed-2-ID`. Apart from its
+  reports, other files in the folder are ignored. If that run is damaged or missing, the journal is
+  refused, and an earlier run is never used.
+- If `feed` saves a restart's run but can't save its marker, it sends nothing and exits with 1. The
+  run stays, so the next step is to plan again.
 - A reply that can't be read ends the run, and any replies that arrived with it don't count.
 - A second SIGTERM or SIGHUP doesn't hurry a feeder that's stopping.
 - A torn or damaged last record is ignored. If more of the journal's end is unreadable, or its copy

@@ -86,6 +86,22 @@ A mill goes on confirming cuts after its tool has snapped, so you have to tell t
 A report is a file in the journal's folder, such as `1.broke-80`, so copy the folder whole. If it's
 damaged, the journal is refused. Remove that file, and report the line in its name again.
 
+## If a run's file is damaged or missing
+
+The latest run's file, such as `2.journal`, is the only record of how far that run got, so don't
+remove or rename it, even if it's damaged. Before the mill is sent any of a restart, `feed` saves an
+empty marker beside its file, such as `fed-2-9f3c51d2a07be614`. While the latest one's file is
+missing, or another run's is in its place, `status`, `plan`, `broke` and `feed` name it, exit with 1
+and change nothing. Earlier runs' files aren't needed. You can do one of these:
+
+- **Put the file back,** or a copy of it that was taken after its run ended.
+- **Mend its copy of the job,** if that's what is damaged. The file's first line is followed by the
+  job just as it was fed, so compare the two. A checksum shows when it's right again.
+- **Go on by hand, in a new journal.** Free the tool and look at the workpiece. Copy the job that
+  was fed last, and delete its `continues` line, and each unrepeatable operation that's finished.
+  Give the commands after each the position and settings that they need. Then `check` it, and feed
+  it with a new `--journal` folder. Nothing asks about the operations that you leave in.
+
 ## What it can't protect you from
 
 - **A break in an earlier run.** Only the latest run can be reported. Once a restart has been fed,
@@ -95,6 +111,10 @@ damaged, the journal is refused. Remove that file, and report the line in its na
   if it has been tapped since.
 - **A report that's lost or unread.** A journal whose report has been removed looks as if it never
   had one. An older build ignores reports, and can't read a restart that has `broke`.
+- **A lost run that has no marker.** An older build neither saves markers nor reads them. If a
+  restart that it fed is lost, or any restart along with its marker, `plan` continues the run
+  before, and can repeat an unrepeatable operation without asking. A first run has no marker
+  either, so a journal that has lost its only run looks new, and takes the whole job again.
 - **An old copy of a journal.** Only copy a journal once its run has ended, and then use only the
   copy. An old or partial one looks like a run that stopped early, so a restart that's both planned
   from it and fed to it can repeat an unrepeatable operation without asking.
@@ -173,8 +193,9 @@ Feeding:
   `feed` follows this rule after a signal is only tested.
 
 The journal:
-- `plan` and `feed` act on the latest run, which has the highest number in the folder. `feed` only
-  takes a restart of that run, or a first job if there's no run yet.
+- `plan` and `feed` act on the latest run, which has the highest number of any run's file or marker
+  in the folder. `feed` only takes a restart of that run, or a first job if there's no run yet.
+- A restart's marker is saved before the mill is sent any of its commands.
 - `feed` refuses a restart that's out of date: its `continues` line counts fewer commands sent or
   confirmed than the journal does, or lacks a `broke` line as early as the run's report.
 - `broke` only answers once the journal holds a report that covers every command from your line on,
@@ -208,6 +229,8 @@ The journal:
 - The same for restarts that go back to a chosen line. Reading `--from`, the reasons for refusing
   it, and that it leaves the saved `continues` and `metal` lines as they were, are tested too.
 - That no two operations in doubt are known by the same name, and which questions `plan` prints.
+- That a lost restart is named and nothing is changed, whichever other runs are lost and whatever
+  failed as it was fed, and that another run's file can't stand in for it.
 - That a report survives a kill or a power cut, and that `broke` and `feed` keep each other out.
 - That every restart that `plan` saves passes `check`, and is refused once it has lost more than its
   final newline. Generated ones are cut at and inside each line, and one is cut at every byte.

@@ -1,5 +1,8 @@
 // A workpiece's journal is a folder with a file for each run: 1.journal, 2.journal and so on. If
 // run 2's tool is reported to have broken at line 9, there's also a 2.broke-9.
+//
+// Each restart also leaves a marker, such as fed-2-9f3c51d2a07be614, which shows if its file is
+// lost. A marker's name has the run's number and id, so there's nothing in it to be damaged.
 import codec
 import io
 import ./job { Job }
@@ -41,7 +44,10 @@ pub type Problem =
   | stale
   | tool_broke(line: Int)
   | not_sent
+  | missing(run: Size)
+  | replaced(run: Size)
   | damaged(run: Size, reason: Text)
+  | damaged_report(run: Size, line: Int)
 
 pub fn Problem.message(self) -> Text {
   match self {
@@ -53,7 +59,12 @@ pub fn Problem.message(self) -> Text {
     :tool_broke(line) =>
       "the tool broke at line {line}, which this restart doesn't know, so plan again"
     :not_sent => "no command from that line on was sent"
-    :damaged(run, reason) => "{run}.journal can't be trusted: {reason}"
+    :missing(run) => "{run}.journal is missing, and the mill has been sent that run, so put it back"
+    :replaced(run) => "{run}.journal isn't the run that the mill was sent, so put that one back"
+    :damaged(run, reason) => "{run}.journal can't be trusted: {reason}. "
+      + "Don't remove or rename it, since it's the only record of what that run did"
+    :damaged_report(run, line) =>
+      "{run}.journal can't be trusted: its report {report_name(run, line)} is damaged"
   }
 }
 
@@ -79,11 +90,19 @@ pub fn latest_run(folder: Path) -> Run? {
   claim if succeeds and result is some(run) { run.is_sound() }
 
   names = io.list_names(folder)
-  number = try names.filter_map(run_number).max()
-  file = io.open(run_file(folder, number))
+  number = try (names.filter_map(run_number) + names.filter_map(marked_number)).max()
+  file = io.open(run_file(folder, number)) catch io.Error { reason: :missing, .. } {
+    fail Problem.missing(number)
+  }
+
   bytes = file.read_exact(0, file.size()) else fail file.error(:changed)
   contents = journal_format.parse(bytes) catch damage {
     fail Problem.damaged(number, damage.message)
+  }
+
+  is_marked = names.any(name => marked_number(name) == number)
+  if is_marked and not names.has(marker_name(number, contents.run_id)) {
+    fail Problem.replaced(number)
   }
 
   fed = job.parse(contents.job_text) catch bad { fail Problem.damaged(number, bad.message) }
@@ -105,7 +124,7 @@ fn earliest_report(folder: Path, names: [Text], number: Size, run_id: Str) -> In
 
 fn check_report(folder: Path, number: Size, run_id: Str, line: Int) {
   if io.read(report_file(folder, number, line)) != journal_format.report(run_id, line).bytes {
-    fail Problem.damaged(number, "its report {report_name(number, line)} is damaged")
+    fail Problem.damaged_report(number, line)
   }
 }
 
@@ -116,14 +135,16 @@ spec fn heeds_reports(broke: Int?, names: [Text], number: Size) -> Bool {
   }
 }
 
-// The folder was listed, and had no file of a later run, and no report that the run doesn't heed.
-// With no run, it had no run's file at all.
+// The folder was listed, and had no file or marker of a later run, and no report that the run
+// doesn't heed. With no run, it had no run's file or marker at all.
 spec fn is_latest(run: Run?, folder: Path) -> Bool {
   any io.list_names(listed) returned names {
     listed == folder
       and (if run is some(latest) { heeds_reports(latest.broke, names, latest.number) })
       and every number: Size {
-        if names.has("{number}.journal") { run is some(latest) and number <= latest.number }
+        if names.has("{number}.journal") or names.any(name => marked_number(name) == number) {
+          run is some(latest) and number <= latest.number
+        }
       }
   }
 }
@@ -199,6 +220,21 @@ fn run_number(name: Str) -> Size? {
   Size.of(try (try name.strip_suffix(".journal")).to_int())
 }
 
+fn marker_name(number: Size, run_id: Str) -> Text { "fed-{number}-{run_id}" }
+
+fn marker_file(folder: Path, number: Size, run_id: Str) -> Path {
+  "{folder}/{marker_name(number, run_id)}"
+}
+
+fn marked_number(name: Str) -> Size? {
+  claim every number: Size {
+    if name.starts_with("fed-{number}-") { result == number }
+  }
+
+  (digits, some(_)) = (try name.strip_prefix("fed-")).cut('-') else return none
+  Size.of(try digits.to_int())
+}
+
 fn report_name(number: Size, line: Int) -> Text { "{number}.broke-{line}" }
 
 fn report_file(folder: Path, number: Size, line: Int) -> Path {
@@ -244,7 +280,7 @@ pub fn next_run_number(latest: Run?, next: Job) -> Size {
 pub type Recorder { run_id: Text, file: io.Appender }
 
 // The run keeps its own copy of the job, so it doesn't matter what becomes of the job's file.
-pub fn Journal.begin_run(self, number: Size, job_text: Str) -> Recorder {
+pub fn Journal.begin_run(self, number: Size, job_text: Str, is_restart: Bool) -> Recorder {
   claim if succeeds {
     io.save_new(
       run_file(@folder, number),
@@ -252,11 +288,18 @@ pub fn Journal.begin_run(self, number: Size, job_text: Str) -> Recorder {
     ) returned _
   }
 
+  claim if succeeds and is_restart {
+    io.save_new(marker_file(@folder, number, result.run_id), _) returned _
+  }
+
   claim before io.open_appender(path) { path == run_file(@folder, number) }
 
   run_id = codec.hex(Random.bytes(8))
   path = run_file(@folder, number)
   io.save_new(path, journal_format.beginning(run_id, job_text))
+
+  // This comes second, so that a crash can't leave a marker whose run was never saved.
+  if is_restart { io.save_new(marker_file(@folder, number, run_id), []) }
   Recorder { run_id, file: io.open_appender(path) }
 }
 

@@ -35,6 +35,74 @@ test "setting a finished restart aside doesn't tap its thread again" with scenar
   })
 }
 
+// The ticket's two runs. The second is an older build's, so it has no marker.
+const first_run = """
+  rejoin-journal 1 run 00000000000000d1 job 169 bb04ee02
+  stock 40 20 10 cell 1 clearance 5
+  home
+  tool 1 diameter 4
+  spindle 8000
+  feed 200
+  rapid x 5 y 5 z 12
+  cut z 8
+  cut x 35
+  rapid z 12
+  unrepeatable tap
+  cut z 4
+  cut z 12
+  end
+  home
+
+  sent 0000000000 confirmed 0000000000 b1c5f407
+  sent 0000000006 confirmed 0000000005 b35e5a08
+
+  """
+
+const second_run = """
+  rejoin-journal 1 run 00000000000000d2 job 293 25c7ac9e
+  stock 40 20 10 cell 1 clearance 5
+  continues 00000000000000d1 sent 6 confirmed 5
+
+  # The approach.
+  home
+  tool 1 diameter 4
+  offset x 0 y 0 z 0
+  length 0
+  feed 200
+  spindle 8000
+  coolant off
+  rapid x 5 y 5 z 15
+  rapid z 12
+
+  cut z 8
+  cut x 35
+  rapid z 12
+  unrepeatable tap
+  cut z 4
+  cut z 12
+  end
+  home
+  complete
+
+  sent 0000000000 confirmed 0000000000 eba4cb67
+  sent 0000000017 confirmed 0000000016 e5768b87
+
+  """
+
+test "a damaged run's message says to leave it there, and mending it is enough" with scenarios {
+  with_shop(1, _ => {
+    desk().write_file("part/1.journal", first_run)
+    desk().write_file("part/2.journal", second_run.replace("approach", "approacH"))
+    refused = plan("--out rest")
+    expect refused.exit_code == 1 and refused.stdout == "" and status() == refused
+    expect refused.stderr.contains("Don't remove or rename it")
+
+    desk().write_file("part/2.journal", second_run)
+    expect plan("--out rest")
+      == CommandResult { stdout: "saved a job that continues run 2 from line 22\n" }
+  })
+}
+
 // Plans whatever the latest run has left, and returns what was printed and saved.
 fn plan_rest(out: Str) -> (CommandResult, Text?) {
   var planned = plan("--out {out}")

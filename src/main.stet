@@ -106,7 +106,7 @@ fn check(path: Path) {
 
 fn feed(path: Path, mill: settings.Peer, folder: Path) -> Exit {
   // A run only begins for a job that follows the latest one, as it was read under the lock.
-  claim before journal.Journal.begin_run(_, number, text) {
+  claim before journal.Journal.begin_run(_, number, text, _) {
     last journal.Journal.ended_run(_) returned latest
       and job.parse(text) returns next
       and journal.next_run_number(latest, next) returns following
@@ -114,19 +114,20 @@ fn feed(path: Path, mill: settings.Peer, folder: Path) -> Exit {
   }
 
   // Every run begins by sending the tool home, so none can finish without the mill doing anything.
-  claim before journal.Journal.begin_run(_, _, text) {
+  claim before journal.Journal.begin_run(_, _, text, _) {
     job.parse(text) returns next and next.program.commands.first() is some(:home)
   }
 
   // A restart that has lost its end reaches neither the mill nor the journal.
   claim before link.connect(_, _) { last io.read_text returned text and job.is_whole(text) }
-  claim before journal.Journal.begin_run(_, _, text) { job.is_whole(text) }
+  claim before journal.Journal.begin_run(_, _, text, _) { job.is_whole(text) }
 
-  // The job that's fed is the one that the journal has a copy of.
+  // The job that's fed is the one that the journal has a copy of, and a restart has its marker.
   claim before feeder.feed(program, _, _, _) {
-    last journal.Journal.begin_run(_, _, text) returned _
+    last journal.Journal.begin_run(_, _, text, is_restart) returned _
       and job.parse(text) returns saved
       and saved.program == program
+      and is_restart == (saved.continues is not none)
   }
 
   claim feeder.feed.calls.size <= 1
@@ -143,7 +144,7 @@ fn feed(path: Path, mill: settings.Peer, folder: Path) -> Exit {
 
   // If the mill won't take the job, the journal stays as it was.
   var connection = link.connect(mill, fed.program.stock)
-  var recorder = locked.begin_run(number, text)
+  var recorder = locked.begin_run(number, text, fed.continues is not none)
   outcome = stop_button.watch(is_stopping => {
     feeder.feed(fed.program, edit connection, edit recorder, is_stopping)
   }) catch e {

@@ -30,6 +30,11 @@ fn out_of_turn() -> CommandResult {
   )
 }
 
+fn damaged(name: Str, reason: Str) -> CommandResult {
+  advice = "Don't remove or rename it, since it's the only record of what that run did"
+  failure(1, "{name} can't be trusted: {reason}. {advice}")
+}
+
 test "an uninterrupted job makes the good piece, and leaves nothing to restart" with scenarios {
   with_shop(1, _ => {
     expect feed("job").exit_code == 0
@@ -192,7 +197,7 @@ test "a run whose number has no next one is refused" with scenarios {
     name = "{Size.largest()}.journal"
     desk().write_file("part/{name}", journal_format.beginning("a1", sample_job))
     expect plan("--out rest").exit_code == 0
-    expect feed("rest") == failure(1, "{name} can't be trusted: its number is too high")
+    expect feed("rest") == damaged(name, "its number is too high")
   })
 }
 
@@ -201,7 +206,7 @@ test "a damaged latest run is never passed over for the one before it" with scen
     interrupt("job", mill, "cut x 8")
     expect plan("--out second").exit_code == 0
     desk().write_file("part/2.journal", "")
-    refusal = failure(1, "2.journal can't be trusted: its header isn't a journal's")
+    refusal = damaged("2.journal", "its header isn't a journal's")
     expect plan("--out third") == refusal and feed("second") == refusal
   })
 }
@@ -274,8 +279,7 @@ test "plan refuses a live, empty or damaged journal, and replaces no file" with 
 
     saved = desk().read_file("part/1.journal") else ""
     desk().write_file("part/1.journal", saved.replace("cut x 8", "cut x 9"))
-    expect plan("--out rest")
-      == failure(1, "1.journal can't be trusted: its copy of the job is damaged")
+    expect plan("--out rest") == damaged("1.journal", "its copy of the job is damaged")
   })
 }
 
@@ -286,8 +290,7 @@ test "plan refuses a record that the feeder couldn't have written" with scenario
       "part/1.journal",
       journal_format.beginning("a1", sample_job) + journal_format.record("a1", progress),
     )
-    expect plan("--out rest")
-      == failure(1, "1.journal can't be trusted: its last record doesn't fit its job")
+    expect plan("--out rest") == damaged("1.journal", "its last record doesn't fit its job")
   })
 }
 

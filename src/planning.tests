@@ -4,24 +4,9 @@ import ./job
 import ./journal_format
 import ./progress { Progress }
 import ./shop {
-  desk, failure, feed, interrupt, plan, sample_job, start_feeding, taps, wait_for_command,
-  with_shop,
+  desk, failure, feed, good_piece, interrupt, plan, sample_job, start_feeding, taps,
+  wait_for_command, with_shop,
 }
-
-// What the sample job makes when nothing goes wrong.
-const good_piece = """
-  stock 20 10 5 cell 1 clearance 5
-  metal 1 2*5 16*3 2*5
-  metal 2 1*5 18*3 1*5
-  metal 3 1*5 18*3 1*5
-  metal 4 2*5 16*3 1*4 1*5
-  metal 5 15*5 4*4 1*5
-  metal 6 15*5 4*4 1*5
-  metal 7 9*5 2*1 4*5 4*4 1*5
-  metal 8 9*5 2*1 4*5 4*4 1*5
-  metal 9 15*5 4*4 1*5
-
-  """
 
 fn out_of_turn() -> CommandResult {
   failure(

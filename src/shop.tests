@@ -35,6 +35,21 @@ pub const sample_job = """
 
   """
 
+// What the sample job makes when nothing goes wrong.
+pub const good_piece = """
+  stock 20 10 5 cell 1 clearance 5
+  metal 1 2*5 16*3 2*5
+  metal 2 1*5 18*3 1*5
+  metal 3 1*5 18*3 1*5
+  metal 4 2*5 16*3 1*4 1*5
+  metal 5 15*5 4*4 1*5
+  metal 6 15*5 4*4 1*5
+  metal 7 9*5 2*1 4*5 4*4 1*5
+  metal 8 9*5 2*1 4*5 4*4 1*5
+  metal 9 15*5 4*4 1*5
+
+  """
+
 pub const feed_options = "--mill server:7070 --journal part"
 
 pub fn desk() -> TestHost { host("desk") }

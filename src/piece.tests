@@ -1,6 +1,12 @@
 // The simulated mill is ended and started again, and its piece has to keep its cuts.
-import server/scenarios { read_file, start_command, wait }
-import ./shop { feed, good_piece, plan, start_feeding, wait_for_command, with_shop }
+import server/scenarios { HostProcess, read_file, set_disk_fault, start_command, wait }
+import ./grid { Grid }
+import ./job
+import ./journal_format
+import ./mill { Mill }
+import ./shop {
+  desk, feed, good_piece, plan, sample_job, start_feeding, wait_for_command, with_shop,
+}
 
 test "a job is finished on the piece of a mill that was ended in mid-run" with scenarios {
   with_shop(1, mill => {
@@ -15,5 +21,82 @@ test "a job is finished on the piece of a mill that was ended in mid-run" with s
     expect plan("--out rest").exit_code == 0 and feed("rest").exit_code == 0
     wait(1s)
     expect read_file("piece") == good_piece
+  })
+}
+
+fn piece_after(count: Int) -> Grid {
+  sample = job.parse(sample_job)
+  var machine = Mill.new(sample.metal)
+  for next in sample.program.commands.first_items(count) { _ = machine.run(next) }
+  machine.piece
+}
+
+fn confirmed() -> Int {
+  saved = desk().read_file_bytes("part/1.journal") else return 0
+  journal_format.parse(saved).progress.confirmed
+}
+
+// The saved piece has each cut that the journal counts, and none from beyond the mill's next
+// command.
+fn check_piece(next: Int) {
+  saved = job.parse(read_file("piece") else "").metal
+  expect (any count in confirmed()..=next + 1 { saved == piece_after(count) })
+}
+
+type Signal = int | term | hup
+
+fn Signal.send(self, mill: HostProcess) {
+  mill.signal(match self {
+    :int => :int
+    :term => :term
+    :hup => :hup
+  })
+}
+
+type Mishap = nothing | feeder_dies | output_closes | disk_slows | disk_fills
+type Tenths = Int where 0 <= it <= 130
+
+test "however a mill is ended, its piece has what it confirmed, or it says that it hasn't" (
+  start: Tenths,
+  mishap: Mishap,
+  pause: Tenths,
+  first: Signal,
+  second: Signal?,
+) with scenarios {
+  with_shop(1, mill => {
+    feeding = start_feeding("job")
+    wait(100ms * start)
+    match mishap {
+      :nothing => {}
+      :feeder_dies => feeding.signal(:kill)
+      :output_closes => mill.close_output()
+      :disk_slows => set_disk_fault(:slow(500ms))
+      :disk_fills => set_disk_fault(:full)
+    }
+
+    wait(100ms * pause)
+    finished = max(confirmed(), mill.stdout().lines().size)
+    first.send(mill)
+    wait(300ms)
+    if second is some(again) { again.send(mill) }
+
+    ended = mill.wait_for_exit(1m)
+    if mishap is :disk_fills and ended == 1 {
+      expect mill.stderr().contains("rejoin: the piece wasn't saved: piece: ")
+    } else {
+      expect ended == 0 and not mill.stderr().contains("wasn't saved")
+      check_piece(finished)
+    }
+  })
+}
+
+test "a mill that can't save as it ends says why, and exits with 1" with scenarios {
+  with_shop(1, mill => {
+    _ = start_feeding("job")
+    wait_for_command(mill, "cut x 13")
+    set_disk_fault(:full)
+    mill.signal(:term)
+    expect mill.wait_for_exit(1s) == 1
+    expect mill.stderr().starts_with("the mill is idle\nrejoin: the piece wasn't saved: piece: ")
   })
 }

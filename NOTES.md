@@ -25,6 +25,8 @@ None.
     restart's `metal` lines nor its `continues` line.
 13. Losing the latest restart's file from the journal never makes an unrepeatable operation run
     again unasked, unless that restart has no marker.
+14. Unless the mill is killed outright or says that it couldn't save, its saved piece has every cut
+    that it confirmed once it has ended.
 
 ## Other rules
 - `--done` doesn't lower the grid. The restart leaves the operation out, but the grid still holds
@@ -96,6 +98,9 @@ None.
 - If the mill can't save its `--piece`, it says so, keeps the workpiece and tries again when it next
   falls idle. A new mill starts from its job's stock, and saves that over the old piece. To carry on
   with a saved piece, give it as the job too: `mill PIECE --piece PIECE`.
+- A mill with `--piece` saves it at a signal even if nothing was cut, and no further signal hurries
+  that. The piece may have the whole of the move that was under way, which isn't confirmed.
+- If the mill can't print a command that it has run, it logs the command instead, and carries on.
 - The mill raises an alarm in place of a rapid move that would hit metal, and drops its buffer.
 - The feeder and the mill each give up after waiting 30 s for the other. A mill in a long move says
   that it's working every 10 s.

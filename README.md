@@ -34,6 +34,18 @@ Build it with `stet build`, which writes tmp/main. Then start a mill, and kill i
 It exits with 1 for a failure, 2 for a wrong command line, 3 if a run was cut short and needs a
 restart, and 4 if the machinist has to decide.
 
+## Keeping the simulated mill's piece
+
+With `--piece FILE`, the mill saves its workpiece whenever it falls idle. At Ctrl-C, SIGTERM or
+SIGHUP it drops its buffer, saves the piece with every cut that it confirmed, and exits with 0. If
+it can't save, it says why and exits with 1. SIGKILL, any other fatal signal or a power cut still
+loses the cuts since it was last idle. The journal counts those, so a restart would leave them out.
+Report the run's first line with `broke` to have them cut again.
+
+To carry on with a saved piece, give it as the job too:
+
+    ./rejoin mill plate.piece --listen 127.0.0.1:7070 --piece plate.piece
+
 ## Going back to a line that you choose
 
 `plan` backs up one tool diameter and comes straight down in the cut, which can mark a finished
@@ -238,6 +250,7 @@ The journal:
   real program runs through simulated kills, power cuts, full disks and network faults, with feeders
   that race each other, a mill that talks nonsense, and a dozen restarts of one piece.
 - That cuts do lower the grid, and how far a restart backs up.
+- That a mill that's ended by a signal saves every cut that it confirmed, and drops its buffer.
 - `status`, signals, and how the simulated mill cuts, crashes and keeps time.
 - The scripts in test/ kill the built program, on the example and on large jobs. Timed by hand,
   planning a restart of a million short moves on the largest grid took about 12 s and 910 MB. Long

@@ -1,13 +1,13 @@
-import server/scenarios { CommandResult, HostProcess, becomes_true, partition, wait }
+import server/scenarios { CommandResult, becomes_true, partition, wait }
 import ./journal_format
 import ./progress { Progress }
-import ./shop { desk, failure, feed, sample_job, start_feeding, wait_for_command, with_shop }
+import ./shop {
+  commands_run, desk, failure, feed, sample_job, start_feeding, wait_for_command, with_shop,
+}
 
 fn recorded_progress() -> Progress? {
   journal_format.parse(try desk().read_file_bytes("part/1.journal")).progress
 }
-
-fn commands_run(mill: HostProcess) -> Int { mill.stdout().lines().size }
 
 test "the mill runs each command once, in order" with scenarios {
   with_shop(1, mill => {
@@ -23,7 +23,7 @@ test "whatever fails, the mill has run all that's confirmed and only what's sent
     wait(40s)
     desk().power_loss()
     progress = recorded_progress() else Progress {}
-    expect progress.confirmed <= commands_run(mill) <= progress.sent
+    expect progress.confirmed <= commands_run(mill).size <= progress.sent
     expect progress.sent - progress.confirmed <= 4
   })
 }
@@ -84,7 +84,7 @@ test "the feeder stops when the mill dies or the disk fills" with scenarios {
       expect feeding.wait_for_exit(1m) == 3
       expect feeding.stderr().starts_with("rejoin: stopped, since the journal can't be written: ")
       wait(1m)
-      expect commands_run(mill) == 5
+      expect commands_run(mill).size == 5
     }
   })
 }
@@ -96,7 +96,7 @@ test "two feeders can't share a journal or a mill" with scenarios {
     expect feed("job") == failure(1, "another rejoin is using this journal")
     expect desk().run_command("feed job --mill server:7070 --journal other")
       == failure(1, "the job was refused: the mill is busy")
-    expect first.wait_for_exit(1m) == 0 and commands_run(mill) == 27
+    expect first.wait_for_exit(1m) == 0 and commands_run(mill).size == 27
   })
 }
 
@@ -128,7 +128,8 @@ test "a signal stops the feeder with nothing left unconfirmed" with scenarios {
     feeding.signal(each(:int, :term, :hup))
     expect feeding.wait_for_exit(1m) == 3
     expect feeding.stderr().ends_with("rejoin: stopped (5 of 27 commands confirmed)\n")
-    expect recorded_progress() == Progress { sent: 5, confirmed: 5 } and commands_run(mill) == 5
+    expect recorded_progress() == Progress { sent: 5, confirmed: 5 }
+      and commands_run(mill).size == 5
   })
 }
 

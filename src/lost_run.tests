@@ -2,7 +2,8 @@
 import server/scenarios { CommandResult, wait }
 import ./journal_format
 import ./shop {
-  broke, desk, failure, feed, interrupt, plan, sample_job, start_feeding, taps, with_shop,
+  broke, commands_run, desk, failure, feed, interrupt, plan, sample_job, start_feeding, taps,
+  with_shop,
 }
 
 fn status() -> CommandResult { desk().run_command("status --journal part") }
@@ -160,7 +161,7 @@ test "whatever fails, a restart that the mill has run any of can't be lost unnot
     _ = simulate(() => feed("second"))
     wait(1m)
     desk().power_loss()
-    if mill.stdout() == "" {
+    if commands_run(mill).is_empty() {
       expect status().exit_code == 0
     } else {
       _ = take_out(2)

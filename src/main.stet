@@ -76,7 +76,7 @@ data MillOptions {
   listen: net.Address,     // where feeders connect
   buffer: BufferSize = 8,  // how many commands it holds
   speed: Speed = 1,        // how many times faster than a real mill it runs
-  piece: cli.File?,        // where to save the workpiece whenever the mill falls idle
+  piece: cli.File?,        // where to save the workpiece whenever the mill falls idle or ends
 }
 
 Rejoin is cli.Cli
@@ -279,11 +279,14 @@ fn simulate_mill(path: Path, options: MillOptions) -> Exit {
   }
 
   listener = net.listen(options.listen.host, options.listen.port)
-  mill_server.serve(Mill.new(loaded.metal), listener, mill_server.Options {
+  var machine = Mill.new(loaded.metal)
+  mill_server.serve(edit machine, listener, mill_server.Options {
     buffer_size: options.buffer,
     speed: options.speed,
     piece_file: options.piece?.path(),
-  })
+  }) catch e {
+    return report(:failed, "the piece wasn't saved: {e.unquoted()}")
+  }
 
   :done
 }

@@ -2,10 +2,12 @@
 import io
 import net
 import queue
+import sockets
 import streams
 import system
 import tasks
 import ./command
+import ./grid { Grid }
 import ./grid_text
 import ./mill { Alarm, Mill }
 import ./protocol { BufferSize, Reply }
@@ -16,20 +18,41 @@ pub type Speed = Int where 1 <= it <= 1_000_000_000
 
 pub data Options { buffer_size: BufferSize, speed: Speed, piece_file: Path? }
 
-pub fn serve(take machine: Mill, listener: net.Conn, options: Options) {
-  // The workpiece is only in memory, so a failure that ended the mill would lose it.
-  claim never fails
-
+// A mill with a file for its piece saves it at Ctrl-C, SIGTERM or SIGHUP, and fails if it can't.
+pub fn serve(edit machine: Mill, listener: net.Conn, options: Options) {
   claim never uses files except [io.save]
   claim before io.save(path, _, _) { options.piece_file == some(path) }
 
-  var serving = machine
+  // The last save has the workpiece as the mill left it.
+  claim if succeeds and options.piece_file is not none {
+    last io.save(_, text, _) returned _ and text == piece_text(machine.piece)
+  }
+
+  path = options.piece_file else return serve_feeders(edit machine, listener, options)
+
+  // Further signals are left unread, so they can't cut the save short.
+  sockets.receive_signals([:int, :term, :hup], signals => {
+    tasks.cancel_when(
+      () => serve_feeders(edit machine, listener, options),
+      () => { _ = signals.next() },
+    )
+    io.save(path, piece_text(machine.piece))
+  })
+}
+
+fn piece_text(piece: Grid) -> Text { "{piece.stock.line()}\n{grid_text.lines(piece)}" }
+
+fn serve_feeders(edit machine: Mill, listener: net.Conn, options: Options) {
+  // The workpiece is only in memory, so a failure that ended the mill would lose it.
+  claim never fails
+
   Log.line("the mill is idle")
   while listener.next_client() is :ok(feeder) {
-    serving.reset()
-    tasks.cancel_when(() => run_session(edit serving, feeder, options), () => turn_away(listener))
+    machine.reset()
+    tasks.cancel_when(() => run_session(edit machine, feeder, options), () => turn_away(listener))
+    if tasks.is_canceled() { return }
     if options.piece_file is some(path) {
-      io.save(path, "{serving.piece.stock.line()}\n{grid_text.lines(serving.piece)}") catch e {
+      tasks.uncanceled(forever, () => io.save(path, piece_text(machine.piece))) catch e {
         Log.line("the piece wasn't saved: {system.unquoted_line(e.unquoted())}")
       }
     }
@@ -91,9 +114,22 @@ fn run_commands(edit machine: Mill, feeder: net.Conn, options: Options, next_lin
     // Short moves share one sleep, which can't be much less than a millisecond.
     if time_owed >= 1ms { work_for(replace(edit time_owed, 0s), feeder) }
 
+    // A mill that's being ended drops its buffer, and the move that it's in stays unconfirmed.
+    if not tasks.yield_now() { return }
+
     finished += 1
-    Console.print(next.line())
+    print_command(next.line())
     send_reply(feeder, :done(finished))
+  }
+}
+
+// With `Console.print`, a closed pipe would end the mill unsaved, and a full one would keep it from
+// hearing a signal.
+fn print_command(line: Str) {
+  io.write_stdout("{line}\n") catch _ {
+    if not tasks.is_canceled() {
+      Log.line("ran, but couldn't print: {system.unquoted_line(line)}")
+    }
   }
 }
 

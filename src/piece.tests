@@ -5,7 +5,8 @@ import ./job
 import ./journal_format
 import ./mill { Mill }
 import ./shop {
-  desk, feed, good_piece, plan, sample_job, start_feeding, wait_for_command, with_shop,
+  commands_run, desk, feed, good_piece, plan, sample_job, start_feeding, wait_for_command,
+  with_shop,
 }
 
 test "a job is finished on the piece of a mill that was ended in mid-run" with scenarios {
@@ -36,11 +37,11 @@ fn confirmed() -> Int {
   journal_format.parse(saved).progress.confirmed
 }
 
-// The saved piece has each cut that the journal counts, and none from beyond the mill's next
-// command.
-fn check_piece(next: Int) {
+// The saved piece has each cut that the journal counts. Beyond the commands that were finished, it
+// may only have the one that was under way.
+fn check_piece(finished: Int) {
   saved = job.parse(read_file("piece") else "").metal
-  expect (any count in confirmed()..=next + 1 { saved == piece_after(count) })
+  expect (any count in confirmed()..=finished + 1 { saved == piece_after(count) })
 }
 
 type Signal = int | term | hup
@@ -75,7 +76,7 @@ test "however a mill is ended, its piece has what it confirmed, or it says that 
     }
 
     wait(100ms * pause)
-    finished = max(confirmed(), mill.stdout().lines().size)
+    finished = commands_run(mill).size
     first.send(mill)
     wait(300ms)
     if second is some(again) { again.send(mill) }
@@ -87,6 +88,14 @@ test "however a mill is ended, its piece has what it confirmed, or it says that 
       expect ended == 0 and not mill.stderr().contains("wasn't saved")
       check_piece(finished)
     }
+  })
+}
+
+test "whatever fails, a mill that exits with 0 has saved what it confirmed" with scenarios {
+  with_shop(20, mill => {
+    _ = simulate(() => feed("job"))
+    mill.signal(:term)
+    if mill.wait_for_exit(1m) == 0 { check_piece(commands_run(mill).size) }
   })
 }
 

@@ -302,7 +302,7 @@ fn finish_the_piece(mill: HostProcess) {
 test "whatever fails during the job, the piece comes out good and is tapped once" with scenarios {
   with_shop(20, mill => {
     _ = simulate(() => feed("job"))
-    if mill.exit_code() is not none { return }  // The workpiece only existed in the mill's memory.
+    if mill.wait_for_exit(1m) is not none { return }  // piece.tests looks at a mill that has ended.
     finish_the_piece(mill)
     expect read_file("piece") == good_piece and taps(mill) == 1
   })
@@ -313,7 +313,7 @@ test "whatever fails during the restart, the piece comes out good and is tapped 
   with_shop(1, mill => {
     interrupt("job", mill, "cut x 13")
     simulate(() => if plan("--out rest").exit_code == 0 { _ = feed("rest") })
-    if mill.exit_code() is not none { return }
+    if mill.wait_for_exit(1m) is not none { return }
     finish_the_piece(mill)
     expect read_file("piece") == good_piece and taps(mill) == 1
   })

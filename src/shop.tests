@@ -101,5 +101,13 @@ pub fn interrupt(job_file: Str, mill: HostProcess, after: Str) {
   wait(1m)
 }
 
+// The commands that the mill has run, with any that it couldn't print put last.
+pub fn commands_run(mill: HostProcess) -> List<Text> {
+  printed = mill.stdout().lines().map(line => "{line}")
+  printed + mill.stderr()
+    .lines()
+    .filter_map(line => { "{try line.strip_prefix("ran, but couldn't print: ")}" })
+}
+
 // How many times the tap has gone into its hole.
-pub fn taps(mill: HostProcess) -> Int { mill.stdout().count("cut z -4.5\n") }
+pub fn taps(mill: HostProcess) -> Int { commands_run(mill).count(line => line == "cut z -4.5") }

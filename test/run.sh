@@ -1,7 +1,7 @@
 #!/bin/sh
 # Mills the example with real processes, signals and files. It's stopped once and killed twice, and
-# has to come out just as it does when nothing goes wrong. So do a piece whose tool breaks, and one
-# whose recess is taken again from its start.
+# has to come out just as it does when nothing goes wrong. So do a piece whose tool breaks, one whose
+# recess is taken again from its start, and one whose mill is ended in mid-run.
 set -eu
 . "$(dirname "$0")/shop.sh"
 cp "$(dirname "$0")/../examples/reel-plate.job" 1.job
@@ -50,3 +50,16 @@ grep -q 'from line 9$' out
 diff -r before again
 finish 6.job again
 cmp expected piece
+stop_mill
+
+start_mill 1.job --speed 20
+"$PROGRAM" feed 1.job --mill "$address" --journal ended 2> feeder.err &
+feeder=$!
+wait_for mill.out '^cut x 14$' 1
+stop_mill
+expect_exit 3 wait "$feeder"
+start_mill piece --speed 1000
+expect_exit 0 "$PROGRAM" plan --journal ended --out 7.job
+finish 7.job ended
+cmp expected piece
+stop_mill

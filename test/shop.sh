@@ -27,8 +27,10 @@ wait_for() {
   done
 }
 
-# Takes a job and the mill's options. The commands that it runs are listed in mill.out.
+# Takes a job and the mill's options. The commands that it runs are listed in mill.out. Any earlier
+# piece is thrown away, unless it's the job.
 start_mill() {
+  [ "$1" = piece ] || rm -f piece
   : > mill.err
   timeout 600 "$PROGRAM" mill "$@" --listen "$address" --piece piece > mill.out 2> mill.err &
   mill=$!
@@ -37,10 +39,11 @@ start_mill() {
   wait_for mill.err idle 1
 }
 
+# The mill saves its piece as it ends.
 stop_mill() {
   trap - EXIT
   kill "$mill"
-  wait "$mill" 2> /dev/null || true
+  expect_exit 0 wait "$mill"
 }
 
 # Call this after each feeder has gone. The mill has then saved its piece.

@@ -109,3 +109,22 @@ test "a mill that can't save as it ends says why, and exits with 1" with scenari
     expect mill.stderr().starts_with("the mill is idle\nrejoin: the piece wasn't saved: piece: ")
   })
 }
+
+test "a new mill doesn't save uncut stock over a finished piece" with scenarios {
+  with_shop(20, mill => {
+    expect feed("job").exit_code == 0
+    mill.signal(:term)
+    expect mill.wait_for_exit(1s) == 0
+
+    again = start_command("mill job --listen 0.0.0.0:7070 --piece piece")
+    wait(1s)
+    desk().write_file("tiny", "stock 1 1 1 cell 1 clearance 1\nhome")
+    expect desk().run_command("feed tiny --mill server:7070 --journal other").exit_code == 1
+    wait(5s)
+    expect read_file("piece") == good_piece
+    expect again.exit_code() == 1
+      and again.stderr()
+        == "rejoin: piece exists. "
+          + "Carry on with it by `mill piece --piece piece`, or choose another file\n"
+  })
+}

@@ -1,8 +1,9 @@
 // The simulated mill is ended and started again, and its piece has to keep its cuts.
-import server/scenarios { HostProcess, read_file, set_disk_fault, start_command, wait }
+import server/scenarios { HostProcess, read_file, set_disk_fault, start_command, wait, write_file }
 import ./grid { Grid }
 import ./job
 import ./journal_format
+import ./main
 import ./mill { Mill }
 import ./shop {
   commands_run, desk, feed, good_piece, plan, sample_job, start_feeding, wait_for_command,
@@ -126,5 +127,83 @@ test "a new mill doesn't save uncut stock over a finished piece" with scenarios 
       and again.stderr()
         == "rejoin: piece exists. "
           + "Carry on with it by `mill piece --piece piece`, or choose another file\n"
+  })
+}
+
+// Mills share one `--piece`. Each is loaded from a blank or from the piece, and is known by a slot.
+type Slot = Int where 0 <= it <= 2
+type Step = start(Slot, Bool) | cut(Slot) | end(Slot) | move_piece_away
+type Steps = List<Step> where it.size <= 12
+
+const blank = "stock 4 40 5 cell 1 clearance 5\n"
+
+fn has_cuts_of(later: Str, earlier: Str) -> Bool {
+  earlier.lines().all(line => later.lines().has(line))
+}
+
+// Has a mill drill a hole, in rows that no other number touches.
+fn drill(slot: Slot, number: Int) {
+  moves = "tool 1 diameter 2\nspindle 900\nfeed 60\nrapid x 2 y {2 * number + 1}\ncut z 3\n"
+  desk().write_file("hole", "{blank}home\n{moves}")
+  _ = desk().run_command("feed hole --mill server:{7070 + slot} --journal hole-{number}")
+}
+
+test "whatever mills share a file, its piece loses no cut" (steps: Steps) with scenarios {
+  scenarios.run(main.main, autostart: false, files: [("blank", blank)], () => {
+    var mills = Map<Int, HostProcess>()
+    start_of_all: List<Step> = [:start(0, false), :start(1, false)]
+    for number, step in start_of_all + steps + [:end(0), :end(1), :end(2)] {
+      before = read_file("piece")
+      match step {
+        :start(slot, carries_on) => if not mills.has(slot) {
+          loaded = if carries_on { "piece" } else { "blank" }
+          options = "--listen 0.0.0.0:{7070 + slot} --speed 100 --piece piece"
+          mill = start_command("mill {loaded} {options}")
+          has_started = mill.wait_for_exit(1s) is none
+          expect has_started == (carries_on == (before is not none))
+          if has_started { mills[slot] = mill }
+        }
+        :cut(slot) => drill(slot, number)
+        :end(slot) => if mills.swap_remove(slot) is some(mill) {
+          mill.signal(:term)
+          expect mill.wait_for_exit(1s) == 0 or mill.stderr().contains("rejoin: the piece wasn't")
+        }
+        :move_piece_away => {
+          if before is not none { scenarios.remove_file("piece") }
+          continue
+        }
+      }
+
+      wait(1s)
+      expect has_cuts_of(read_file("piece") else "", before else "")
+    }
+  })
+}
+
+test "a mill leaves alone a file that was put in its piece's place" with scenarios {
+  with_shop(20, mill => {
+    if each(false, true) { expect feed("job").exit_code == 0 }
+    wait(1s)
+    write_file("piece", blank)
+    mill.signal(:term)
+    expect mill.wait_for_exit(1s) == 1 and read_file("piece") == blank
+    expect mill.stderr().ends_with("rejoin: the piece wasn't saved: piece: it already exists\n")
+  })
+}
+
+test "of two mills that save at once, only one makes the piece" with scenarios {
+  files: List<(Str, [u8])> = [("0", blank), ("1", "stock 9 9 9 cell 1 clearance 5\n")]
+  scenarios.run(main.main, autostart: false, files: files, () => {
+    mills = [0, 1].map(n => start_command("mill {n} --listen 0.0.0.0:{7070 + n} --piece piece"))
+    wait(1s)
+    codes = simulate(only: [], () => {
+      for mill in mills { mill.signal(:term) }
+      mills.map(mill => mill.wait_for_exit(1m))
+    })
+
+    expect codes.count(code => code == 0) == 1
+    for n, code in codes {
+      expect (code == 0) == (read_file("piece") == read_file("{n}"))
+    }
   })
 }

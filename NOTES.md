@@ -27,6 +27,7 @@ None.
     again unasked, unless that restart has no marker.
 14. Unless the mill is killed outright or says that it couldn't save, its saved piece has every cut
     that it confirmed once it has ended.
+15. No mill replaces a piece that it neither loaded nor made.
 
 ## Other rules
 - `--done` doesn't lower the grid. The restart leaves the operation out, but the grid still holds
@@ -96,8 +97,8 @@ None.
   the last feeder left in its buffer. It forgets its settings between feeders, and keeps its
   workpiece and the tool's position for as long as it runs.
 - If the mill can't save its `--piece`, it says so, keeps the workpiece and tries again when it next
-  falls idle. A new mill starts from its job's stock, and saves that over the old piece. To carry on
-  with a saved piece, give it as the job too: `mill PIECE --piece PIECE`.
+  falls idle. That includes a file that another mill or a person has made or changed since it
+  started, which it can't save until that file is moved away.
 - A mill with `--piece` saves it at a signal even if nothing was cut, and no further signal hurries
   that. The piece may have the whole of the move that was under way, which isn't confirmed.
 - If the mill can't print a command that it has run, it logs the command instead, and carries on.

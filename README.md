@@ -42,7 +42,8 @@ it can't save, it says why and exits with 1. SIGKILL, any other fatal signal or 
 loses the cuts since it was last idle. The journal counts those, so a restart would leave them out.
 Report the run's first line with `broke` to have them cut again.
 
-To carry on with a saved piece, give it as the job too:
+A mill never replaces a piece that it neither loaded nor made. If FILE exists, it exits with 1
+before it listens. To carry on with a saved piece, give it as the job too:
 
     ./rejoin mill plate.piece --listen 127.0.0.1:7070 --piece plate.piece
 
@@ -251,6 +252,7 @@ The journal:
   that race each other, a mill that talks nonsense, and a dozen restarts of one piece.
 - That cuts do lower the grid, and how far a restart backs up.
 - That a mill that's ended by a signal saves every cut that it confirmed, and drops its buffer.
+- That no mill replaces a piece that isn't its own, even if several share a file.
 - `status`, signals, and how the simulated mill cuts, crashes and keeps time.
 - The scripts in test/ kill the built program, on the example and on large jobs. Timed by hand,
   planning a restart of a million short moves on the largest grid took about 12 s and 910 MB. Long

@@ -12,6 +12,7 @@ import ./journal
 import ./link { Trouble }
 import ./mill { Mill }
 import ./mill_server { Speed }
+import ./piece_file { PieceFile }
 import ./protocol { BufferSize }
 import ./restart
 import ./status
@@ -267,24 +268,30 @@ fn question_for_machinist(last: journal.Run, operation: Operation) -> Text {
 }
 
 fn simulate_mill(path: Path, options: MillOptions) -> Exit {
-  claim before mill_server.serve(_, _, given) { given.piece_file == options.piece?.path() }
+  claim before mill_server.serve(_, _, _, given) { given?.path == options.piece?.path() }
 
-  loaded = job.parse(io.read_text(path))
+  text = io.read_text(path)
+  loaded = job.parse(text)
+  var file: PieceFile? = none
+  if options.piece?.path() is some(piece) {
+    // A saved piece has no commands, and the mill may carry on in the same file.
+    is_loaded = io.is_same_file(path, piece)
+    if is_loaded and loaded.program.size() > 0 {
+      return report(:failed, "--piece would replace the job")
+    }
 
-  // A saved piece has no commands, and the mill may carry on in the same file.
-  if loaded.program.size() > 0
-      and options.piece is some(piece)
-      and io.is_same_file(path, piece.path()) {
-    return report(:failed, "--piece would replace the job")
+    if not is_loaded and io.stat(piece) is not none {
+      advice = "Carry on with it by `mill {piece} --piece {piece}`, or choose another file"
+      return report(:failed, "{piece} exists. {advice}")
+    }
+
+    file = PieceFile.new(piece, if is_loaded { text } else { none })
   }
 
   listener = net.listen(options.listen.host, options.listen.port)
   var machine = Mill.new(loaded.metal)
-  mill_server.serve(edit machine, listener, mill_server.Options {
-    buffer_size: options.buffer,
-    speed: options.speed,
-    piece_file: options.piece?.path(),
-  }) catch e {
+  running = mill_server.Options { buffer_size: options.buffer, speed: options.speed }
+  mill_server.serve(edit machine, listener, running, file) catch e {
     return report(:failed, "the piece wasn't saved: {e.unquoted()}")
   }
 

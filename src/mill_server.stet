@@ -8,41 +8,43 @@ import system
 import tasks
 import ./command
 import ./grid { Grid }
-import ./grid_text
 import ./mill { Alarm, Mill }
+import ./piece_file { PieceFile }
 import ./protocol { BufferSize, Reply }
 import ./words
 
 // How many times faster than a real mill it runs.
 pub type Speed = Int where 1 <= it <= 1_000_000_000
 
-pub data Options { buffer_size: BufferSize, speed: Speed, piece_file: Path? }
+pub data Options { buffer_size: BufferSize, speed: Speed }
 
 // A mill with a file for its piece saves it at Ctrl-C, SIGTERM or SIGHUP, and fails if it can't.
-pub fn serve(edit machine: Mill, listener: net.Conn, options: Options) {
-  claim never uses files except [io.save]
-  claim before io.save(path, _, _) { options.piece_file == some(path) }
+pub fn serve(edit machine: Mill, listener: net.Conn, options: Options, take file: PieceFile?) {
+  claim never uses files except [PieceFile.save]
+  claim before PieceFile.save(saved_in, _) { (old file)?.path == saved_in.path }
 
   // The last save has the workpiece as the mill left it.
-  claim if succeeds and options.piece_file is not none {
-    last io.save(_, text, _) returned _ and text == piece_text(machine.piece)
+  claim if succeeds and old file is not none {
+    last PieceFile.save(_, saved) returned _ and saved == machine.piece
   }
 
-  path = options.piece_file else return serve_feeders(edit machine, listener, options)
+  var kept = take file else return serve_feeders(edit machine, listener, options, _ => {})
 
   // Further signals are left unread, so they can't cut the save short.
   sockets.receive_signals([:int, :term, :hup], signals => {
     tasks.cancel_when(
-      () => serve_feeders(edit machine, listener, options),
+      () => serve_feeders(edit machine, listener, options, piece => {
+        tasks.uncanceled(forever, () => kept.save(piece)) catch e {
+          Log.line("the piece wasn't saved: {system.unquoted_line(e.unquoted())}")
+        }
+      }),
       () => { _ = signals.next() },
     )
-    io.save(path, piece_text(machine.piece))
+    kept.save(machine.piece)
   })
 }
 
-fn piece_text(piece: Grid) -> Text { "{piece.stock.line()}\n{grid_text.lines(piece)}" }
-
-fn serve_feeders(edit machine: Mill, listener: net.Conn, options: Options) {
+fn serve_feeders(edit machine: Mill, listener: net.Conn, options: Options, when_idle: fn(Grid)) {
   // The workpiece is only in memory, so a failure that ended the mill would lose it.
   claim never fails
 
@@ -51,12 +53,7 @@ fn serve_feeders(edit machine: Mill, listener: net.Conn, options: Options) {
     machine.reset()
     tasks.cancel_when(() => run_session(edit machine, feeder, options), () => turn_away(listener))
     if tasks.is_canceled() { return }
-    if options.piece_file is some(path) {
-      tasks.uncanceled(forever, () => io.save(path, piece_text(machine.piece))) catch e {
-        Log.line("the piece wasn't saved: {system.unquoted_line(e.unquoted())}")
-      }
-    }
-
+    when_idle(machine.piece)
     Log.line("the mill is idle")
   }
 }

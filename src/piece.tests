@@ -151,8 +151,8 @@ fn drill(slot: Slot, number: Int) {
 test "whatever mills share a file, its piece loses no cut" (steps: Steps) with scenarios {
   scenarios.run(main.main, autostart: false, files: [("blank", blank)], () => {
     var mills = Map<Int, HostProcess>()
-    start_of_all: List<Step> = [:start(0, false), :start(1, false)]
-    for number, step in start_of_all + steps + [:end(0), :end(1), :end(2)] {
+    opening: List<Step> = [:start(0, false), :start(1, false)]
+    for number, step in opening + steps + [:end(0), :end(1), :end(2)] {
       before = read_file("piece")
       match step {
         :start(slot, carries_on) => if not mills.has(slot) {

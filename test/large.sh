@@ -57,14 +57,7 @@ awk 'BEGIN {
 }' > threads.job
 
 # Feeding each thread takes several syncs, so this writes the journal of a finished run instead.
-crc() { gzip -c | tail -c 8 | od -An -N4 -tx4 | tr -d ' '; }
-counts='sent 0000100004 confirmed 0000100004'
-mkdir threads
-{
-  echo "rejoin-journal 1 run a1 job $(wc -c < threads.job) $({ printf a1; cat threads.job; } | crc)"
-  cat threads.job
-  printf '\n%s %s\n' "$counts" "$(printf 'a1%s' "$counts" | crc)"
-} > threads/1.journal
+write_journal threads.job threads 100004 100004
 
 expect_exit 0 "$PROGRAM" broke 6 --journal threads
 expect_exit 4 "$PROGRAM" plan --journal threads --out rest.job

@@ -67,3 +67,16 @@ interrupt() {
   expect_exit "$5" wait "$feeder"
   wait_for_idle
 }
+
+crc() { gzip -1 -c | tail -c 8 | od -An -N4 -tx4 | tr -d ' '; }
+
+# Writes the journal of a first run, without feeding it: write_journal JOB JOURNAL SENT CONFIRMED
+write_journal() {
+  counts=$(printf 'sent %010d confirmed %010d' "$3" "$4")
+  mkdir "$2"
+  {
+    echo "rejoin-journal 1 run a1 job $(wc -c < "$1") $({ printf a1; cat "$1"; } | crc)"
+    cat "$1"
+    printf '\n%s %s\n' "$counts" "$(printf 'a1%s' "$counts" | crc)"
+  } > "$2/1.journal"
+}

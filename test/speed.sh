@@ -48,3 +48,40 @@ awk 'BEGIN {
   }
 }' | plan_in_time dome 10
 expect_restart dome '1783532236 162879894'
+
+# Passes across the middle of the plate, level after level, at any angle and with moves of any
+# length. A level's cuts shouldn't cost more for lying at an angle, or for being split up.
+for degrees in 0 30 135; do
+  for kind in '0.5 100' '4 2' '20 0.05'; do
+    set -- $kind
+    awk -v degrees="$degrees" -v tool="$1" -v stride="$2" 'BEGIN {
+      east = cos(degrees / 57.29578); north = sin(degrees / 57.29578)
+      for (level = 1; level <= 40; level++) for (aside = -20; aside <= 20; aside += tool / 2) {
+        x = 50 - aside * north; y = 50 + aside * east
+        printf "rapid x %.3f y %.3f z 11\n", x - 50 * east, y - 50 * north
+        printf "cut z %.1f\n", 10 - level / 10
+        for (ahead = stride - 50; ahead <= 50; ahead += stride) {
+          printf "cut x %.3f y %.3f\n", x + ahead * east, y + ahead * north
+        }
+        print "rapid z 11"
+      }
+    }' | plan_in_time "passes-$degrees-$1" "$1"
+  done
+done
+
+# The ticket's two small cases: one slot taken again and again, and one pass in 2,000 moves.
+awk 'BEGIN {
+  print "rapid x 0 y 0 z 11"
+  for (pass = 1; pass <= 400; pass++) {
+    printf "cut z %.2f\ncut x %d y %d\n", 10 - pass / 100, pass % 2 * 100, pass % 2 * 100
+  }
+  print "rapid z 11\nhome"
+}' | plan_in_time slot 0.5
+grep -q 'from line 808$' out
+
+awk 'BEGIN {
+  print "rapid x 0 y 10 z 11\ncut z 9"
+  for (move = 1; move <= 2000; move++) printf "cut x %.2f\n", move / 20
+  print "rapid z 11"
+}' | plan_in_time pass 20
+grep -q 'from line 1608$' out

@@ -28,6 +28,8 @@ None.
 14. Unless the mill is killed outright or says that it couldn't save, its saved piece has every cut
     that it confirmed once it has ended.
 15. No mill replaces a piece that it neither loaded nor made.
+16. A cell is as low as the deepest trusted cut that's found to clear it, whatever their order. No
+    shortcut for speed changes a restart or a map.
 
 ## Other rules
 - `--done` doesn't lower the grid. The restart leaves the operation out, but the grid still holds

@@ -138,6 +138,23 @@ and change nothing. Earlier runs' files aren't needed. You can do one of these:
   `plan` continues the job that was fed, so its `complete` doesn't vouch for a first job, or for a
   restart that an older build fed.
 
+## How long a plan takes
+
+These were timed by hand on the largest grid, a 100 mm plate with 0.02 mm cells. `status` takes
+about as long as `plan`, and neither needed more than 900 MB for the first three.
+
+| Job | `plan` |
+|-|-|
+| Facing with a 10 mm tool, in a million moves of 0.05 mm | 2 s |
+| Passes at 45 degrees with a 0.5 mm tool, in 53,284 commands | 1 s |
+| Finishing a dome with a 10 mm tool, in a million moves of 0.1 mm | 10 s |
+| The same dome with a 50 mm tool | 15 s |
+| A slope, in 500 ramps of 100 mm that are 0.2 mm apart, with a 10 mm tool | 19 s |
+
+Long ramps that overlap closely are still slow, since each one lowers much of what the last one cut.
+More of them, or a wider tool, can take minutes. Larger cells help: twice the size takes about a
+quarter of the time.
+
 ## The job language
 
 There's one command on each line, and `#` starts a comment. Lengths are millimeters, with up to
@@ -250,13 +267,14 @@ The journal:
 - That a run's last whole record is the one that's read, the checksums, and the journal's lock. The
   real program runs through simulated kills, power cuts, full disks and network faults, with feeders
   that race each other, a mill that talks nonsense, and a dozen restarts of one piece.
-- That cuts do lower the grid, and how far a restart backs up.
+- That cuts do lower the grid. Generated jobs have to give the same one as trying every cut on every
+  cell does.
+- How far a restart backs up.
 - That a mill that's ended by a signal saves every cut that it confirmed, and drops its buffer.
 - That no mill replaces a piece that isn't its own, even if several share a file.
 - `status`, signals, and how the simulated mill cuts, crashes and keeps time.
-- The scripts in test/ kill the built program, on the example and on large jobs. Timed by hand,
-  planning a restart of a million short moves on the largest grid took about 12 s and 910 MB. Long
-  diagonal cuts on that grid can take minutes.
+- The scripts in test/ kill the built program, on the example and on large jobs, and give `plan` a
+  time limit on the largest grid.
 
 ## What's checked as it runs
 

@@ -1,4 +1,5 @@
 // The height of the metal in each cell of the stock.
+import ./course { Course, Patch }
 import ./stock { Stock }
 import ./sweep { Bounds, Square, Sweep }
 import ./units { Extent, Point }
@@ -16,6 +17,11 @@ pub type Grid { pub readonly stock: Stock, pub readonly heights: List<List<Heigh
 
 // The rows or the columns from `start` up to `end`, which is left out.
 pub data Span { start: Size, end: Size }
+
+// The part of a span that's among the `count` rows or columns from `first` on.
+pub fn Span.within(self, first: Size, count: Size) -> Span {
+  Span { start: max(@start, first), end: min(@end, first + count) }
+}
 
 // The point is in the block, and no higher than the cell that it's in.
 pub spec fn Grid.holds(self, point: Point) -> Bool {
@@ -91,24 +97,43 @@ pub fn Grid.highest_in(self, bounds: Bounds) -> Height {
   highest
 }
 
+// Each cell is as high as it was before, unless one of the moves cleared it to its height.
+pub spec fn Grid.is_cut_from(self, before: Grid, moves: [Sweep]) -> Bool {
+  @stock == before.stock and every row in 0..@heights.size {
+    every column in 0..@heights[row].size {
+      @heights[row][column] == before.heights[row][column] or any move in moves {
+        move.clears(@stock.square(row, column), @heights[row][column])
+      }
+    }
+  }
+}
+
 // Lowers the cells that a cut is sure to have cleared.
 pub fn Grid.cut(edit self, move: Sweep) {
-  claim @stock == old @stock
-  claim every row in 0..@heights.size {
-    every column in 0..@heights[row].size {
-      @heights[row][column] == (old @heights)[row][column]
-        or move.clears(@stock.square(row, column), @heights[row][column])
+  claim @is_cut_from(old self, [move])
+
+  _ = @cut_within(Course.new(move), @rows_under(move.bounds()), @columns_under(move.bounds()))
+}
+
+// Does that for just these cells, and returns how high the highest of them is left.
+pub fn Grid.cut_within(edit self, course: Course, rows: Span, columns: Span) -> Height {
+  require rows.end <= @stock.rows() and columns.end <= @stock.columns()
+
+  claim @is_cut_from(old self, [course.move])
+
+  var highest: Height = 0
+  for row in rows.start..rows.end {
+    for column in columns.start..columns.end {
+      height = @heights[row][column]
+      if course.may_lower(Patch { row, column, side: 1, cell: @stock.cell }, height)
+          and course.move.cleared_height(@stock.square(row, column)) is some(cleared)
+          and cleared < height {
+        @heights[row][column] = max(cleared, 0)
+      }
+
+      highest = max(highest, @heights[row][column])
     }
   }
 
-  rows = @rows_under(move.bounds())
-  columns = @columns_under(move.bounds())
-  deepest = max(move.lowest_z(), 0)
-  for row in rows.start..rows.end {
-    for column in columns.start..columns.end {
-      if @heights[row][column] <= deepest { continue }
-      cleared = move.cleared_height(@stock.square(row, column)) else continue
-      if cleared < @heights[row][column] { @heights[row][column] = max(cleared, 0) }
-    }
-  }
+  highest
 }

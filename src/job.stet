@@ -1,4 +1,5 @@
 // Reads a job file.
+import ./carving
 import ./command
 import ./grid { Grid }
 import ./grid_text
@@ -6,7 +7,7 @@ import ./program { Program }
 import ./progress { Progress }
 import ./state { Refusal }
 import ./stock { Stock }
-import ./sweep
+import ./sweep { Sweep }
 import ./units { Point }
 import ./words { Mistake }
 
@@ -171,12 +172,17 @@ pub fn Job.metal_after(self, confirmed: Size) -> Grid {
     if @may_have_metal_at(point, confirmed) { result.holds(point) }
   }
 
-  var metal = @metal
+  var metal = @metal, broad = List<Sweep>()
   for index in 0..confirmed {
+    invariant @is_explained(metal, confirmed)
+    invariant every move in broad { @has_cut(move, confirmed) }
+
     if @program.commands[index] is :cut(_) and @program.sweep(index) is some(move) {
-      metal.cut(move)
+      if carving.is_worthwhile(move, metal.stock.cell) { broad.push(move) } else { metal.cut(move) }
     }
   }
+
+  carving.cut_all(edit metal, broad)
 
   prove every point: Point {
     if @may_have_metal_at(point, confirmed) { metal.holds(point) }
@@ -185,6 +191,12 @@ pub fn Job.metal_after(self, confirmed: Size) -> Grid {
   }
 
   metal
+}
+
+spec fn Job.has_cut(self, move: Sweep, confirmed: Int) -> Bool {
+  confirmed <= @program.commands.size and any index in 0..confirmed {
+    @program.commands[index] is :cut(_) and @program.sweep(index) == move
+  }
 }
 
 // There was metal here when the job began, and no confirmed cut has passed through it.

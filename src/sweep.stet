@@ -53,8 +53,12 @@ pub fn Sweep.cleared_height(self, square: Square) -> Int? {
   claim if result is some(height) { @clears(square, height) }
 
   (lowest, middle) = try @likely_steps(square)
-  step = if @covers(lowest, square) { lowest } else { middle }
-  if not @covers(step, square) { return none }
+  var step = lowest
+  if not @covers(lowest, square) {
+    if not @covers(middle, square) { return none }
+    step = middle
+  }
+
   cleared = @from.z + ((@to.z - @from.z) * step).ceil_div(steps)
 
   // This is the step that `clears` asks for.

@@ -111,9 +111,10 @@ and change nothing. Earlier runs' files aren't needed. You can do one of these:
 - **Mend its copy of the job,** if that's what is damaged. The file's first line is followed by the
   job just as it was fed, so compare the two. A checksum shows when it's right again.
 - **Go on by hand, in a new journal.** Free the tool and look at the workpiece. Copy the job that
-  was fed last, and delete its `continues` line, and each unrepeatable operation that's finished.
-  Give the commands after each the position and settings that they need. Then `check` it, and feed
-  it with a new `--journal` folder. Nothing asks about the operations that you leave in.
+  was fed last, and delete its `continues` line. Delete each unrepeatable operation that's finished,
+  and any work that would now spoil it, such as its pilot hole. Give the commands that follow the
+  position and settings that they need. Then `check` it, and feed it with a new `--journal` folder.
+  Nothing asks about the operations that you leave in.
 
 ## What it can't protect you from
 
@@ -152,8 +153,8 @@ about as long as `plan`, and neither needed more than 900 MB for the first three
 | A slope, in 500 ramps of 100 mm that are 0.2 mm apart, with a 10 mm tool | 19 s |
 
 Long ramps that overlap closely are still slow, since each one lowers much of what the last one cut.
-More of them, or a wider tool, can take minutes. Larger cells help: twice the size takes about a
-quarter of the time.
+More of them, or a wider tool, can take minutes. With cells of twice the size, that slope takes
+about a quarter of the time.
 
 ## The job language
 

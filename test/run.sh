@@ -1,7 +1,7 @@
 #!/bin/sh
 # Mills the example with real processes, signals and files. It's stopped once and killed twice, and
-# has to come out just as it does when nothing goes wrong. So do a piece whose tool breaks, one whose
-# recess is taken again from its start, and one whose mill is ended in mid-run.
+# has to come out just as it does when nothing goes wrong. So do a piece whose tool breaks, one
+# whose recess is taken again from its start, and one whose mill is ended in mid-run.
 set -eu
 . "$(dirname "$0")/shop.sh"
 cp "$(dirname "$0")/../examples/reel-plate.job" 1.job

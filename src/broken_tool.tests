@@ -1,7 +1,8 @@
 // A tool snaps in a plate's slot, and the mill goes on to confirm the slot and two threads.
-import server/scenarios { CommandResult, HostProcess, start_command, wait }
-import ./main
-import ./shop { broke, desk, failure, feed, plan }
+import server/scenarios { CommandResult, wait }
+import ./shop {
+  Workpiece, broke, check, continued, desk, failure, feed, plan, question, status, with_workpiece,
+}
 
 const beginning = """
   rejoin-journal 1 run 00000000000000b1 job 360 39aee01f
@@ -41,34 +42,17 @@ const beginning = """
 
   """
 
-fn with_plate(scene: fn(HostProcess)) {
-  scenarios.run(main.main, autostart: false, files: [("stock", beginning.lines()[1])], () => {
-    mill = start_command("mill stock --listen 0.0.0.0:7070 --speed 20")
-    desk()
-      .write_file("part/1.journal", beginning + "sent 0000000029 confirmed 0000000029 2202bfc6\n")
-    wait(1s)
-    scene(mill)
-  })
-}
-
-fn status() -> Text { desk().run_command("status --journal part").stdout }
-
-fn question(name: Str, lines: Str) -> Text {
-  """
-    Nobody knows how far `{name}` got (lines {lines}), and it's unrepeatable.
-    Once the mill has stopped, free the tool and look at the workpiece. Then plan again with:
-      --done {name}  if it's finished, by the mill or by hand
-      --redo {name}  if it's safe to run from its start
-
-    """
+const plate = Workpiece {
+  journal: beginning + "sent 0000000029 confirmed 0000000029 2202bfc6\n",
+  loaded: "stock 40 12 10 cell 1 clearance 5",
 }
 
 test "a comment's line stands for the next command, and status leaves out the lost cuts"
     with scenarios {
-  with_plate(_ => {
+  with_workpiece(plate, _ => {
     answer = CommandResult { stdout: "run 1: cuts from line 11 on don't count\n" }
     expect broke("10") == answer and broke("12") == answer
-    expect status() == """
+    expect status().stdout == """
       run 1: 29 of 29 commands confirmed
       run 1: cuts from line 11 on don't count
       unrepeatable and in doubt: tap@17
@@ -96,7 +80,7 @@ test "a comment's line stands for the next command, and status leaves out the lo
 }
 
 test "a command that wasn't sent can't be reported" with scenarios {
-  with_plate(_ => {
+  with_workpiece(plate, _ => {
     desk()
       .write_file("part/1.journal", beginning + "sent 0000000008 confirmed 0000000006 7a3577fc\n")
     expect broke("10") == failure(1, "no command from that line on was sent")
@@ -104,7 +88,7 @@ test "a command that wasn't sent can't be reported" with scenarios {
 }
 
 test "a restart whose plan trusted the lost cuts never reaches the mill" with scenarios {
-  with_plate(mill => {
+  with_workpiece(plate, mill => {
     counts = each(" sent 29 confirmed 29 broke 12", " sent 29 confirmed 29", "")
     desk().write_file(
       "old",
@@ -122,7 +106,7 @@ test "a restart whose plan trusted the lost cuts never reaches the mill" with sc
 }
 
 test "each thread needs its own verdict" with scenarios {
-  with_plate(_ => {
+  with_workpiece(plate, _ => {
     expect broke("10").exit_code == 0
     (first, second) = (question("tap@17", "17 to 22"), question("tap@24", "24 to 29"))
     expect plan(each("--out rest", "--out rest --done tap"))
@@ -136,11 +120,10 @@ test "each thread needs its own verdict" with scenarios {
 }
 
 test "the restart does the lost work, and its run starts with no report" with scenarios {
-  with_plate(mill => {
+  with_workpiece(plate, mill => {
     expect broke("10").exit_code == 0
-    expect plan("--out rest --redo tap@24 --done tap@17")
-      == CommandResult { stdout: "saved a job that continues run 1 from line 9\n" }
-    expect desk().run_command("check rest") == CommandResult { stdout: "35 commands\n" }
+    expect plan("--out rest --redo tap@24 --done tap@17") == continued(1, 9)
+    expect check("rest") == CommandResult { stdout: "35 commands\n" }
     expect desk().read_file("rest") is some(rest)
       and rest.contains("\ncontinues 00000000000000b1 sent 29 confirmed 29 broke 11\n")
 
@@ -148,12 +131,12 @@ test "the restart does the lost work, and its run starts with no report" with sc
     expect mill.stdout().contains("cut x 35\ncut y 9\ncut x 5\n")
     expect mill.stdout().count("unrepeatable") == 1
     expect mill.stdout().contains("rapid x 30\nunrepeatable tap\n")
-    expect status().starts_with("run 2: 35 of 35 commands confirmed\n\nAfter")
+    expect status().stdout.starts_with("run 2: 35 of 35 commands confirmed\n\nAfter")
     expect plan("--out more") == failure(1, "run 2 finished, so there's nothing to restart")
 
     // If the new tool breaks at once, neither run's cuts count.
     expect broke("1").stdout == "run 2: cuts from line 5 on don't count\n"
-    expect status().ends_with("#\n  ####{"8".repeat(32)}####\n  {"#".repeat(40)}\n")
-    expect status().count("8888####") == 1
+    expect status().stdout.ends_with("#\n  ####{"8".repeat(32)}####\n  {"#".repeat(40)}\n")
+    expect status().stdout.count("8888####") == 1
   })
 }

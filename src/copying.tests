@@ -1,7 +1,6 @@
 // A slot is interrupted, and its restart reaches the feeder as a copy, an edit or an older build's.
-import server/scenarios { CommandResult, HostProcess, start_command, wait }
-import ./main
-import ./shop { desk, failure, feed, plan }
+import server/scenarios { CommandResult, wait }
+import ./shop { Workpiece, check, continued, desk, failure, feed, plan, status, with_workpiece }
 
 const first_job = """
   stock 40 20 10 cell 1 clearance 5
@@ -19,7 +18,7 @@ const first_job = """
 
   """
 
-const first_run = """
+const slot_journal = """
   rejoin-journal 1 run 00000000000000a1 job 149 575c8bcf
   {first_job}
   sent 0000000000 confirmed 0000000000 67fdf4ae
@@ -66,7 +65,7 @@ const older_restart = """
 
   """
 
-const second_run = """
+const older_restart_journal = """
   rejoin-journal 1 run 00000000000000b2 job 620 357994af
   {older_restart}
   sent 0000000000 confirmed 0000000000 7074cba9
@@ -75,29 +74,24 @@ const second_run = """
   """
 
 // The mill is loaded from the older restart, so it has the metal that the first run left.
-fn with_interrupted_slot(scene: fn(HostProcess)) {
-  scenarios.run(main.main, autostart: false, files: [("slot", older_restart)], () => {
-    mill = start_command("mill slot --listen 0.0.0.0:7070 --speed 20 --piece piece")
-    desk().write_file("part/1.journal", first_run)
-    wait(1s)
-    scene(mill)
-  })
+const slot = Workpiece {
+  journal: slot_journal,
+  loaded: older_restart,
+  mill_options: "--speed 20 --piece piece",
 }
 
 test "a journal that holds an older restart works with status, plan and feed" with scenarios {
-  with_interrupted_slot(_ => {
-    desk().write_file("part/2.journal", second_run)
-    expect desk()
-      .run_command("status --journal part").stdout
+  with_workpiece(slot, _ => {
+    desk().write_file("part/2.journal", older_restart_journal)
+    expect status().stdout
       .starts_with("run 2: 12 of 14 commands confirmed\nsent but not confirmed: lines 19 to 20\n")
-    expect plan("--out rest")
-      == CommandResult { stdout: "saved a job that continues run 2 from line 18\n" }
+    expect plan("--out rest") == continued(2, 18)
     expect feed("rest") == CommandResult { stdout: "finished: 13 of 13 commands confirmed\n" }
   })
 }
 
 test "a copy that ends in the middle of a number doesn't spoil the part" with scenarios {
-  with_interrupted_slot(mill => {
+  with_workpiece(slot, mill => {
     expect plan("--out rest").exit_code == 0
     whole = desk().read_file("rest") else ""
     desk().write_file("copy", "{whole.cut_text("cut x 15").0}cut x 1")
@@ -105,20 +99,20 @@ test "a copy that ends in the middle of a number doesn't spoil the part" with sc
     refused = feed("copy")
     expect mill.stdout() == ""
     expect refused.exit_code == 1 and refused.stdout == "" and refused.stderr.contains("cut short")
-    expect desk().run_command("check copy") == refused
+    expect check("copy") == refused
     expect feed("rest") == CommandResult { stdout: "finished: 14 of 14 commands confirmed\n" }
   })
 }
 
 test "wherever a copy ends, the mill gets none of it and the journal gains no run" with scenarios {
-  with_interrupted_slot(mill => {
+  with_workpiece(slot, mill => {
     expect plan("--out rest").exit_code == 0
     whole = desk().read_file("rest") else ""
     for size in 0..whole.size - 1 {
       desk().write_file("copy", whole[..size])
       refused = feed("copy")
       expect refused.exit_code == 1 and refused.stdout == ""
-      expect desk().run_command("check copy") == refused
+      expect check("copy") == refused
     }
 
     // The mill says that it's idle as it starts, and then after each visitor.
@@ -132,20 +126,19 @@ test "wherever a copy ends, the mill gets none of it and the journal gains no ru
 }
 
 test "plan saves the restart that it used to, and then `complete`" with scenarios {
-  with_interrupted_slot(_ => {
-    expect plan("--out rest")
-      == CommandResult { stdout: "saved a job that continues run 1 from line 9\n" }
+  with_workpiece(slot, _ => {
+    expect plan("--out rest") == continued(1, 9)
     expect desk().read_file("rest") == older_restart + "complete\n"
-    expect desk().run_command("check rest") == CommandResult { stdout: "14 commands\n" }
+    expect check("rest") == CommandResult { stdout: "14 commands\n" }
   })
 }
 
 test "a restart without `complete` is refused, though each of its lines is whole" with scenarios {
-  with_interrupted_slot(mill => {
+  with_workpiece(slot, mill => {
     desk().write_file("copy", each(older_restart, older_restart.cut_text("rapid z 12").0))
     refusal =
       failure(1, "the restart was cut short: it has no `complete` line. Copy or plan it again")
-    expect desk().run_command("check copy") == refusal and feed("copy") == refusal
+    expect check("copy") == refusal and feed("copy") == refusal
 
     mill.signal(:kill)
     expect feed("copy") == refusal
@@ -154,23 +147,23 @@ test "a restart without `complete` is refused, though each of its lines is whole
 
 test "a restart can be edited and given `complete` by hand, which the mill never gets"
     with scenarios {
-  with_interrupted_slot(mill => {
+  with_workpiece(slot, mill => {
     edited = older_restart
       .replace("feed 200", "feed 150  # gently")
       .replace("rapid z 12\n", "rapid z 12\ncoolant off\n")
     desk().write_file("edited", edited + "complete  # edited by hand\n\n# checked twice")
-    expect desk().run_command("check edited") == CommandResult { stdout: "15 commands\n" }
+    expect check("edited") == CommandResult { stdout: "15 commands\n" }
     expect feed("edited") == CommandResult { stdout: "finished: 15 of 15 commands confirmed\n" }
     expect mill.stdout().ends_with("cut x 15\nrapid z 12\ncoolant off\nhome\n")
   })
 }
 
 test "a first job may end with `complete`, but not go on after it" with scenarios {
-  with_interrupted_slot(_ => {
+  with_workpiece(slot, _ => {
     desk().write_file("job", first_job + "complete")
-    expect desk().run_command("check job") == CommandResult { stdout: "11 commands\n" }
+    expect check("job") == CommandResult { stdout: "11 commands\n" }
     desk().write_file("job", first_job + "complete\ncoolant off\n")
-    expect desk().run_command("check job")
+    expect check("job")
       == failure(1, "line 14: only blank lines and comments may follow `complete`")
   })
 }

@@ -2,7 +2,8 @@ import server/scenarios { CommandResult, becomes_true, partition, wait }
 import ./journal_format
 import ./progress { Progress }
 import ./shop {
-  commands_run, desk, failure, feed, sample_job, start_feeding, wait_for_command, with_shop,
+  check, commands_run, desk, failure, feed, sample_job, start_feeding, status, wait_for_command,
+  with_shop,
 }
 
 fn recorded_progress() -> Progress? {
@@ -64,7 +65,7 @@ test "a saved piece that's fed by mistake doesn't use up the journal" with scena
   with_shop(1, _ => {
     desk().write_file("piece", "stock 20 10 5 cell 1 clearance 5\nmetal 0 20*3\n")
     refusal = failure(1, "line 1: the first command has to be `home`")
-    expect feed("piece") == refusal and desk().run_command("check piece") == refusal
+    expect feed("piece") == refusal and check("piece") == refusal
     expect feed("job").exit_code == 0
   })
 }
@@ -114,8 +115,7 @@ test "status can look at a run while it's being fed" with scenarios {
   with_shop(1, _ => {
     feeding = start_feeding("job")
     wait(2s)
-    expect desk()
-      .run_command("status --journal part").stdout
+    expect status().stdout
       .starts_with("run 1: 1 of 27 commands confirmed\nsent but not confirmed: lines 3 to 6\n")
     expect feeding.wait_for_exit(1m) == 0
   })

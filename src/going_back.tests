@@ -1,7 +1,6 @@
 // The machinist chooses the line that a restart enters at, with `plan --from`.
-import server/scenarios { CommandResult, HostProcess, start_command, wait }
-import ./main
-import ./shop { broke, desk, failure, feed, plan }
+import server/scenarios { CommandResult }
+import ./shop { Workpiece, broke, check, continued, desk, failure, feed, plan, with_workpiece }
 
 // The mill has confirmed the commands up to line 13.
 const plate_journal = """
@@ -28,18 +27,7 @@ const plate_journal = """
 
   """
 
-fn with_plate(scene: fn(HostProcess)) {
-  scenarios.run(main.main, autostart: false, files: [("stock", plate_journal.lines()[1])], () => {
-    mill = start_command("mill stock --listen 0.0.0.0:7070 --speed 20")
-    desk().write_file("part/1.journal", plate_journal)
-    wait(1s)
-    scene(mill)
-  })
-}
-
-fn saved_from(line: Int) -> CommandResult {
-  CommandResult { stdout: "saved a job that continues run 1 from line {line}\n" }
-}
+const plate = Workpiece { journal: plate_journal, loaded: "stock 40 20 10 cell 1 clearance 5" }
 
 fn saved(name: Str) -> Text { desk().read_file(name) else panic("the restart was saved") }
 
@@ -52,12 +40,12 @@ fn continues_and_metal(name: Str) -> Text {
 }
 
 test "a restart enters at the chosen line, and knows all that the usual one does" with scenarios {
-  with_plate(_ => {
+  with_workpiece(plate, _ => {
     (chosen, entered, size) = each((7, 8, 18), (12, 12, 15), (1, 2, 19), (13, 13, 14))
-    expect plan("--out rest --from {chosen}") == saved_from(entered)
-    expect desk().run_command("check rest") == CommandResult { stdout: "{size} commands\n" }
+    expect plan("--out rest --from {chosen}") == continued(1, entered)
+    expect check("rest") == CommandResult { stdout: "{size} commands\n" }
 
-    expect plan("--out usual") == saved_from(13)
+    expect plan("--out usual") == continued(1, 13)
     expect continues_and_metal("rest") == continues_and_metal("usual")
     expect (saved("rest") == saved("usual")) == (entered == 13)
     expect desk().read_file("part/1.journal") == plate_journal
@@ -65,8 +53,8 @@ test "a restart enters at the chosen line, and knows all that the usual one does
 }
 
 test "the pass is taken again with the settings that it began with" with scenarios {
-  with_plate(mill => {
-    expect plan("--out rest --from 7") == saved_from(8)
+  with_workpiece(plate, mill => {
+    expect plan("--out rest --from 7") == continued(1, 8)
     expect feed("rest") == CommandResult { stdout: "finished: 18 of 18 commands confirmed\n" }
     expect mill.stdout().contains("""
       feed 200
@@ -81,7 +69,7 @@ test "the pass is taken again with the settings that it began with" with scenari
 }
 
 test "a line that's refused gets a reason, and nothing is saved" with scenarios {
-  with_plate(_ => {
+  with_workpiece(plate, _ => {
     (line, reason) = each(
       (
         "11",
@@ -98,7 +86,7 @@ test "a line that's refused gets a reason, and nothing is saved" with scenarios 
 }
 
 test "a line has to be a whole number above 0" with scenarios {
-  with_plate(_ => {
+  with_workpiece(plate, _ => {
     refused = plan("--out rest --from {each("0", "00", "-3", "+7", "7.0", "x", "")}")
     expect refused.exit_code == 2 and refused.stderr.contains("--from")
     expect desk().read_file("rest") is none
@@ -107,12 +95,12 @@ test "a line has to be a whole number above 0" with scenarios {
 
 test "after a report, a line is no later than the lost work, whose cuts don't count"
     with scenarios {
-  with_plate(_ => {
+  with_workpiece(plate, _ => {
     expect broke("12").exit_code == 0
-    expect plan("--out usual") == saved_from(9)
+    expect plan("--out usual") == continued(1, 9)
     expect plan("--out rest --from 10")
       == failure(1, "--from only goes back, so choose line 9 or an earlier one")
-    expect plan("--out rest --from 7") == saved_from(8)
+    expect plan("--out rest --from 7") == continued(1, 8)
     expect continues_and_metal("rest") == continues_and_metal("usual")
     expect saved("rest").contains(" sent 13 confirmed 11 broke 12\n")
     expect feed("rest").exit_code == 0
@@ -120,13 +108,13 @@ test "after a report, a line is no later than the lost work, whose cuts don't co
 }
 
 test "a run that finished is refused until it's reported" with scenarios {
-  with_plate(_ => {
+  with_workpiece(plate, _ => {
     expect plan("--out rest").exit_code == 0 and feed("rest").exit_code == 0
     expect plan("--out more --from 1")
       == failure(1, "run 2 finished, so there's nothing to restart")
 
     // The lines are now those of the restart.
     expect broke("20").exit_code == 0
-    expect plan("--out more --from 1").stdout == "saved a job that continues run 2 from line 5\n"
+    expect plan("--out more --from 1") == continued(2, 5)
   })
 }

@@ -2,11 +2,9 @@
 import server/scenarios { CommandResult, wait }
 import ./journal_format
 import ./shop {
-  broke, commands_run, desk, failure, feed, interrupt, plan, sample_job, start_feeding, taps,
-  with_shop,
+  broke, commands_run, continued, desk, failure, feed, interrupt, plan, sample_job, start_feeding,
+  status, taps, with_shop,
 }
-
-fn status() -> CommandResult { desk().run_command("status --journal part") }
 
 fn take_out(run: Int) -> List<u8> {
   desk().edit_disk(disk => disk.files.swap_remove("part/{run}.journal"))
@@ -37,7 +35,7 @@ test "setting a finished restart aside doesn't tap its thread again" with scenar
 }
 
 // The ticket's two runs. The second is an older build's, so it has no marker.
-const first_run = """
+const tapping_journal = """
   rejoin-journal 1 run 00000000000000d1 job 169 bb04ee02
   stock 40 20 10 cell 1 clearance 5
   home
@@ -59,7 +57,7 @@ const first_run = """
 
   """
 
-const second_run = """
+const restart_journal = """
   rejoin-journal 1 run 00000000000000d2 job 293 25c7ac9e
   stock 40 20 10 cell 1 clearance 5
   continues 00000000000000d1 sent 6 confirmed 5
@@ -92,15 +90,14 @@ const second_run = """
 
 test "a damaged run's message says to leave it there, and mending it is enough" with scenarios {
   with_shop(1, _ => {
-    desk().write_file("part/1.journal", first_run)
-    desk().write_file("part/2.journal", second_run.replace("approach", "approacH"))
+    desk().write_file("part/1.journal", tapping_journal)
+    desk().write_file("part/2.journal", restart_journal.replace("approach", "approacH"))
     refused = plan("--out rest")
     expect refused.exit_code == 1 and refused.stdout == "" and status() == refused
     expect refused.stderr.contains("Don't remove or rename it")
 
-    desk().write_file("part/2.journal", second_run)
-    expect plan("--out rest")
-      == CommandResult { stdout: "saved a job that continues run 2 from line 22\n" }
+    desk().write_file("part/2.journal", restart_journal)
+    expect plan("--out rest") == continued(2, 22)
   })
 }
 

@@ -4,8 +4,8 @@ import ./job
 import ./journal_format
 import ./progress { Progress }
 import ./shop {
-  desk, failure, feed, good_piece, interrupt, plan, sample_job, start_feeding, taps,
-  wait_for_command, with_shop,
+  continued, desk, failure, feed, good_piece, interrupt, plan, question, sample_job, start_feeding,
+  status, taps, wait_for_command, with_shop,
 }
 
 fn out_of_turn() -> CommandResult {
@@ -33,8 +33,7 @@ test "a job that's interrupted in a slot continues from the confirmed cuts" with
   with_shop(1, mill => {
     interrupt("job", mill, "cut x 13")
     expect mill.stdout().contains("cut x 17\n")  // The mill got further than the journal knows.
-    expect plan("--out rest")
-      == CommandResult { stdout: "saved a job that continues run 1 from line 10\n" }
+    expect plan("--out rest") == continued(1, 10)
 
     rest = desk().read_file("rest") else ""
     expect rest.contains("""
@@ -65,14 +64,7 @@ test "a job that's interrupted in a slot continues from the confirmed cuts" with
 test "an interrupted tap waits for the machinist" with scenarios {
   with_shop(1, mill => {
     interrupt("job", mill, "unrepeatable tap")
-    question = """
-      Nobody knows how far `tap` got (lines 17 to 22), and it's unrepeatable.
-      Once the mill has stopped, free the tool and look at the workpiece. Then plan again with:
-        --done tap  if it's finished, by the mill or by hand
-        --redo tap  if it's safe to run from its start
-
-      """
-    expect plan("--out rest") == CommandResult { exit_code: 4, stdout: question }
+    expect plan("--out rest") == CommandResult { exit_code: 4, stdout: question("tap", "17 to 22") }
     expect plan("--out rest --done drill").exit_code == 4
     expect plan("--out rest --done tap --redo tap").exit_code == 2
     expect plan("--out rest --redo tap --redo tap").exit_code == 2
@@ -117,8 +109,7 @@ test "going back over a tap that's in doubt waits for the machinist" with scenar
       == failure(1, "line 19 can't be entered: it's inside an unrepeatable operation")
 
     (verdict, total) = each(("--done", 1), ("--redo", 2))
-    expect plan("--out rest --from {line} {verdict} tap")
-      == CommandResult { stdout: "saved a job that continues run 1 from line {line}\n" }
+    expect plan("--out rest --from {line} {verdict} tap") == continued(1, line)
     expect feed("rest").exit_code == 0
     wait(1s)
     expect read_file("piece") == good_piece and taps(mill) == total
@@ -148,7 +139,7 @@ test "a piece that's restarted a dozen times is tapped once" with scenarios {
     for run in 1..=12 {
       // Run 10 taps the hole, so a restart of any earlier run would tap it again.
       interrupt(latest, mill, if run == 10 { "end" } else { "home" })
-      expect desk().run_command("status --journal part").stdout.starts_with("run {run}: ")
+      expect status().stdout.starts_with("run {run}: ")
       expect feed(latest) == out_of_turn()
 
       latest = "after-{run}"
@@ -204,8 +195,8 @@ test "a restart of one workpiece can't be fed to another" with scenarios {
     expect desk().run_command("feed rest --mill server:7070 --journal other") == out_of_turn()
 
     // Only the run's id tells them apart, so it has to be too long to match by chance.
-    continued = job.parse(desk().read_file("rest") else "").continues
-    expect continued is some(run_id) and run_id.size == 16
+    run_id = job.parse(desk().read_file("rest") else "").continues
+    expect run_id?.size == 16
   })
 }
 
@@ -252,7 +243,7 @@ test "plan refuses a live, empty or damaged journal, and replaces no file" with 
   with_shop(1, _ => {
     desk().write_file("part/notes.txt", "")
     expect plan("--out rest") == failure(1, "this journal has no run")
-    expect desk().run_command("status --journal part") == failure(1, "this journal has no run")
+    expect status() == failure(1, "this journal has no run")
 
     feeding = start_feeding("job")
     wait(1s)

@@ -4,7 +4,7 @@ import server/scenarios { CommandResult, check_all_or_nothing, wait, write_file 
 import ./journal_format
 import ./main
 import ./progress { Progress }
-import ./shop { broke, desk, failure, feed, plan, sample_job, start_feeding, with_shop }
+import ./shop { broke, desk, failure, feed, plan, sample_job, start_feeding, status, with_shop }
 
 fn first_run(sent: Size, confirmed: Size) -> Text {
   progress = Progress { sent, confirmed }
@@ -14,8 +14,6 @@ fn first_run(sent: Size, confirmed: Size) -> Text {
 fn reported(line: Int) -> CommandResult {
   CommandResult { stdout: "run 1: cuts from line {line} on don't count\n" }
 }
-
-fn status() -> CommandResult { desk().run_command("status --journal part") }
 
 test "the earliest line stands, and has to have been sent" with scenarios {
   with_shop(1, _ => {

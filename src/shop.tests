@@ -50,19 +50,40 @@ pub const good_piece = """
 
   """
 
-pub const feed_options = "--mill server:7070 --journal part"
+const feed_options = "--mill server:7070 --journal part"
 
 pub fn desk() -> TestHost { host("desk") }
 
 // The scene is given the mill's process, which prints each command that it has run.
 pub fn with_shop(speed: Int, scene: fn(HostProcess)) {
-  scenarios.run(main.main, autostart: false, files: [("job", sample_job)], () => {
-    mill = start_command("mill job --listen 0.0.0.0:7070 --buffer 4 --speed {speed} --piece piece")
+  with_mill(sample_job, "--buffer 4 --speed {speed} --piece piece", mill => {
     desk().write_file("job", sample_job)
+    scene(mill)
+  })
+}
+
+// A workpiece that has had one run. `journal` is that run's file, and `loaded` is the job that the
+// mill takes its metal from.
+pub data Workpiece { journal: Text, loaded: Text, mill_options: Text = "--speed 20" }
+
+pub fn with_workpiece(workpiece: Workpiece, scene: fn(HostProcess)) {
+  with_mill(workpiece.loaded, workpiece.mill_options, mill => {
+    desk().write_file("part/1.journal", workpiece.journal)
+    scene(mill)
+  })
+}
+
+fn with_mill(loaded: Str, options: Str, scene: fn(HostProcess)) {
+  scenarios.run(main.main, autostart: false, files: [("job", loaded)], () => {
+    mill = start_command("mill job --listen 0.0.0.0:7070 {options}")
     wait(1s)
     scene(mill)
   })
 }
+
+// The program's commands, run at the desk on the journal `part`.
+
+pub fn check(job_file: Str) -> CommandResult { desk().run_command("check {job_file}") }
 
 pub fn feed(job_file: Str) -> CommandResult { desk().run_command("feed {job_file} {feed_options}") }
 
@@ -70,15 +91,35 @@ pub fn start_feeding(job_file: Str) -> HostProcess {
   desk().start_command("feed {job_file} {feed_options}")
 }
 
-pub fn failure(exit_code: Int, message: Str) -> CommandResult {
-  CommandResult { exit_code, stderr: "rejoin: {message}\n" }
-}
+pub fn status() -> CommandResult { desk().run_command("status --journal part") }
 
 pub fn plan(arguments: Str) -> CommandResult {
   desk().run_command("plan --journal part {arguments}")
 }
 
 pub fn broke(line: Str) -> CommandResult { desk().run_command("broke {line} --journal part") }
+
+// What they answer.
+
+pub fn failure(exit_code: Int, message: Str) -> CommandResult {
+  CommandResult { exit_code, stderr: "rejoin: {message}\n" }
+}
+
+pub fn continued(run: Int, line: Int) -> CommandResult {
+  CommandResult { stdout: "saved a job that continues run {run} from line {line}\n" }
+}
+
+pub fn question(name: Str, lines: Str) -> Text {
+  """
+    Nobody knows how far `{name}` got (lines {lines}), and it's unrepeatable.
+    Once the mill has stopped, free the tool and look at the workpiece. Then plan again with:
+      --done {name}  if it's finished, by the mill or by hand
+      --redo {name}  if it's safe to run from its start
+
+    """
+}
+
+// The mill.
 
 // Returns just after the mill has next run this command.
 pub fn wait_for_command(mill: HostProcess, command: Str) {

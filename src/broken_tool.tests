@@ -1,7 +1,8 @@
 // A tool snaps in a plate's slot, and the mill goes on to confirm the slot and two threads.
 import server/scenarios { CommandResult, wait }
 import ./shop {
-  Workpiece, broke, check, continued, desk, failure, feed, plan, question, status, with_workpiece,
+  Workpiece, broke, check, continued, desk, failure, feed, plan, question, read_run, status,
+  with_workpiece, write_run,
 }
 
 const beginning = """
@@ -81,8 +82,7 @@ test "a comment's line stands for the next command, and status leaves out the lo
 
 test "a command that wasn't sent can't be reported" with scenarios {
   with_workpiece(plate, _ => {
-    desk()
-      .write_file("part/1.journal", beginning + "sent 0000000008 confirmed 0000000006 7a3577fc\n")
+    write_run(1, beginning + "sent 0000000008 confirmed 0000000006 7a3577fc\n")
     expect broke("10") == failure(1, "no command from that line on was sent")
   })
 }
@@ -101,7 +101,7 @@ test "a restart whose plan trusted the lost cuts never reaches the mill" with sc
 
     // The mill says that it's idle as it starts, and then after each visitor.
     wait(1m)
-    expect mill.stderr() == "the mill is idle\n" and desk().read_file("part/2.journal") is none
+    expect mill.stderr() == "the mill is idle\n" and read_run(2) is none
   })
 }
 

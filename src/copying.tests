@@ -1,6 +1,9 @@
 // A slot is interrupted, and its restart reaches the feeder as a copy, an edit or an older build's.
 import server/scenarios { CommandResult, wait }
-import ./shop { Workpiece, check, continued, desk, failure, feed, plan, status, with_workpiece }
+import ./shop {
+  Workpiece, check, continued, desk, failure, feed, plan, read_run, status, with_workpiece,
+  write_run,
+}
 
 const first_job = """
   stock 40 20 10 cell 1 clearance 5
@@ -82,7 +85,7 @@ const slot = Workpiece {
 
 test "a journal that holds an older restart works with status, plan and feed" with scenarios {
   with_workpiece(slot, _ => {
-    desk().write_file("part/2.journal", older_restart_journal)
+    write_run(2, older_restart_journal)
     expect status().stdout
       .starts_with("run 2: 12 of 14 commands confirmed\nsent but not confirmed: lines 19 to 20\n")
     expect plan("--out rest") == continued(2, 18)
@@ -118,7 +121,7 @@ test "wherever a copy ends, the mill gets none of it and the journal gains no ru
     // The mill says that it's idle as it starts, and then after each visitor.
     wait(1m)
     expect mill.stdout() == "" and mill.stderr() == "the mill is idle\n"
-    expect desk().read_file("part/2.journal") is none
+    expect read_run(2) is none
 
     desk().write_file("copy", whole.trim_suffix("\n"))
     expect feed("copy") == CommandResult { stdout: "finished: 14 of 14 commands confirmed\n" }

@@ -1,13 +1,8 @@
 import server/scenarios { CommandResult, becomes_true, partition, wait }
-import ./journal_format
 import ./progress { Progress }
 import ./shop {
-  check, commands_run, desk, failure, feed, sample_job, start_feeding, status, wait_for_command,
-  with_shop,
-}
-
-fn recorded_progress() -> Progress? {
-  journal_format.parse(try desk().read_file_bytes("part/1.journal")).progress
+  check, commands_run, desk, failure, feed, read_run, recorded_progress, sample_job, start_feeding,
+  status, wait_for_command, with_shop,
 }
 
 test "the mill runs each command once, in order" with scenarios {
@@ -33,7 +28,7 @@ test "the start of an unrepeatable operation survives the loss of the last recor
   with_shop(1, _ => {
     _ = start_feeding("job")
     expect becomes_true(1m, () => recorded_progress()?.confirmed == 27)
-    records = (desk().read_file("part/1.journal") else "").lines()
+    records = (read_run(1) else "").lines()
     expect records.count(line => line.starts_with("sent 0000000019 confirmed 0000000015")) == 2
   })
 }

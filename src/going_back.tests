@@ -1,6 +1,8 @@
 // The machinist chooses the line that a restart enters at, with `plan --from`.
 import server/scenarios { CommandResult }
-import ./shop { Workpiece, broke, check, continued, desk, failure, feed, plan, with_workpiece }
+import ./shop {
+  Workpiece, broke, check, continued, desk, failure, feed, plan, read_run, with_workpiece,
+}
 
 // The mill has confirmed the commands up to line 13.
 const plate_journal = """
@@ -48,7 +50,7 @@ test "a restart enters at the chosen line, and knows all that the usual one does
     expect plan("--out usual") == continued(1, 13)
     expect continues_and_metal("rest") == continues_and_metal("usual")
     expect (saved("rest") == saved("usual")) == (entered == 13)
-    expect desk().read_file("part/1.journal") == plate_journal
+    expect read_run(1) == plate_journal
   })
 }
 

@@ -1,10 +1,11 @@
 import ./entry { Verdict }
 import ./restart
+import ./runs { first_run }
 import ./shop { sample_job }
 
 // Returns a run as each of its records shows it, oldest first.
 fn history(buffer_size: Size) -> List<Run> {
-  var run = Run { number: 1, id: "a1", job: job.parse(sample_job), progress: Progress {} }
+  var run = first_run(sample_job, Progress {})
   var seen: List<Run> = [run]
   while run.progress.confirmed < run.job.program.size() {
     sent = run.progress.send_limit(run.job.program, buffer_size, false)
@@ -43,7 +44,7 @@ test "a restart is accepted just when it knows all that the journal does" (
 
 test "a restart of a reported run has to know that line, or an earlier one" {
   progress = Progress { sent: 14, confirmed: 12 }
-  run = Run { number: 1, id: "a1", job: job.parse(sample_job), progress }
+  run = first_run(sample_job, progress)
   planned_with = each(none, some(9), some(10), some(11))
   known = Run { ..run, broke: planned_with }
   saved = job.parse(restart.plan(known, Map()).job_text(known))

@@ -1,9 +1,9 @@
 // A run's file is damaged, or is taken out of the journal.
 import server/scenarios { CommandResult, wait }
-import ./journal_format
+import ./runs { sample_journal }
 import ./shop {
-  broke, commands_run, continued, desk, failure, feed, interrupt, plan, sample_job, start_feeding,
-  status, taps, with_shop,
+  broke, commands_run, continued, desk, failure, feed, interrupt, plan, start_feeding, status, taps,
+  with_shop, write_run,
 }
 
 fn take_out(run: Int) -> List<u8> {
@@ -90,13 +90,13 @@ const restart_journal = """
 
 test "a damaged run's message says to leave it there, and mending it is enough" with scenarios {
   with_shop(1, _ => {
-    desk().write_file("part/1.journal", tapping_journal)
-    desk().write_file("part/2.journal", restart_journal.replace("approach", "approacH"))
+    write_run(1, tapping_journal)
+    write_run(2, restart_journal.replace("approach", "approacH"))
     refused = plan("--out rest")
     expect refused.exit_code == 1 and refused.stdout == "" and status() == refused
     expect refused.stderr.contains("Don't remove or rename it")
 
-    desk().write_file("part/2.journal", restart_journal)
+    write_run(2, restart_journal)
     expect plan("--out rest") == continued(2, 22)
   })
 }
@@ -143,7 +143,7 @@ test "whichever runs are lost, the journal answers as before or names the latest
       for run in 1..latest { expect feed("after-{run}") == refusal }
       expect journal_files() == files and mill.stderr() == heard
 
-      desk().write_file("part/{latest}.journal", taken[taken.size - 1])
+      write_run(latest, taken[taken.size - 1])
     }
 
     expect (status(), plan_rest("after")) == answers
@@ -153,7 +153,7 @@ test "whichever runs are lost, the journal answers as before or names the latest
 test "whatever fails, a restart that the mill has run any of can't be lost unnoticed"
     with scenarios {
   with_shop(20, mill => {
-    desk().write_file("part/1.journal", journal_format.beginning("a1", sample_job))
+    write_run(1, sample_journal())
     expect plan("--out second").exit_code == 0
     _ = simulate(() => feed("second"))
     wait(1m)
@@ -171,7 +171,7 @@ test "an earlier run's file can't stand in for a restart's" with scenarios {
   with_shop(1, mill => {
     interrupt("job", mill, "cut x 8")
     expect plan("--out second").exit_code == 0 and feed("second").exit_code == 0
-    desk().write_file("part/2.journal", take_out(1))
+    write_run(2, take_out(1))
     expect plan("--out third")
       == failure(1, "2.journal isn't the run that the mill was sent, so put that one back")
   })

@@ -2,12 +2,11 @@
 import server/scenarios { HostProcess, read_file, set_disk_fault, start_command, wait, write_file }
 import ./grid { Grid }
 import ./job
-import ./journal_format
 import ./main
 import ./mill { Mill }
 import ./shop {
-  commands_run, desk, feed, good_piece, plan, sample_job, start_feeding, wait_for_command,
-  with_shop,
+  commands_run, desk, feed, good_piece, plan, recorded_progress, sample_job, start_feeding,
+  wait_for_command, with_shop,
 }
 
 test "a job is finished on the piece of a mill that was ended in mid-run" with scenarios {
@@ -33,16 +32,12 @@ fn piece_after(count: Int) -> Grid {
   machine.piece
 }
 
-fn confirmed() -> Int {
-  saved = desk().read_file_bytes("part/1.journal") else return 0
-  journal_format.parse(saved).progress.confirmed
-}
-
 // The saved piece has each cut that the journal counts. Beyond the commands that were finished, it
 // may only have the one that was under way.
 fn check_piece(finished: Int) {
   saved = job.parse(read_file("piece") else "").metal
-  expect (any count in confirmed()..=finished + 1 { saved == piece_after(count) })
+  confirmed = recorded_progress()?.confirmed else 0
+  expect (any count in confirmed..=finished + 1 { saved == piece_after(count) })
 }
 
 type Signal = int | term | hup

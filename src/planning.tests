@@ -1,11 +1,10 @@
 import tasks
 import server/scenarios { CommandResult, HostProcess, becomes_true, read_file, wait }
 import ./job
-import ./journal_format
-import ./progress { Progress }
+import ./runs { sample_journal }
 import ./shop {
-  continued, desk, failure, feed, good_piece, interrupt, plan, question, sample_job, start_feeding,
-  status, taps, wait_for_command, with_shop,
+  continued, desk, failure, feed, good_piece, interrupt, plan, question, read_run, start_feeding,
+  status, taps, wait_for_command, with_shop, write_run,
 }
 
 fn out_of_turn() -> CommandResult {
@@ -15,9 +14,9 @@ fn out_of_turn() -> CommandResult {
   )
 }
 
-fn damaged(name: Str, reason: Str) -> CommandResult {
+fn damaged(run: Int, reason: Str) -> CommandResult {
   advice = "Don't remove or rename it, since it's the only record of what that run did"
-  failure(1, "{name} can't be trusted: {reason}. {advice}")
+  failure(1, "{run}.journal can't be trusted: {reason}. {advice}")
 }
 
 test "an uninterrupted job makes the good piece, and leaves nothing to restart" with scenarios {
@@ -160,7 +159,7 @@ test "the latest run has the highest number, and other files are ignored" with s
     }
 
     for run in [1, 9, 10, 99, 100, 256, 1000] {
-      desk().write_file("part/{run}.journal", journal_format.beginning("id{run}", sample_job))
+      write_run(run, sample_journal(run_id: "id{run}"))
       expect plan("--out after-{run}").exit_code == 0
       expect desk().read_file("after-{run}") is some(rest)
         and rest.contains("continues id{run} sent 0 confirmed 0\n")
@@ -170,10 +169,9 @@ test "the latest run has the highest number, and other files are ignored" with s
 
 test "a run whose number has no next one is refused" with scenarios {
   with_shop(1, _ => {
-    name = "{Size.largest()}.journal"
-    desk().write_file("part/{name}", journal_format.beginning("a1", sample_job))
+    write_run(Size.largest(), sample_journal())
     expect plan("--out rest").exit_code == 0
-    expect feed("rest") == damaged(name, "its number is too high")
+    expect feed("rest") == damaged(Size.largest(), "its number is too high")
   })
 }
 
@@ -181,8 +179,8 @@ test "a damaged latest run is never passed over for the one before it" with scen
   with_shop(1, mill => {
     interrupt("job", mill, "cut x 8")
     expect plan("--out second").exit_code == 0
-    desk().write_file("part/2.journal", "")
-    refusal = damaged("2.journal", "its header isn't a journal's")
+    write_run(2, "")
+    refusal = damaged(2, "its header isn't a journal's")
     expect plan("--out third") == refusal and feed("second") == refusal
   })
 }
@@ -204,7 +202,7 @@ test "a restart that was planned from an old copy of the journal can't tap again
   with_shop(1, mill => {
     _ = start_feeding("job")
     wait_for_command(mill, "cut x 8")
-    desk().write_file("backup/1.journal", desk().read_file("part/1.journal") else "")
+    desk().write_file("backup/1.journal", read_run(1) else "")
     wait_for_command(mill, each("unrepeatable tap", "end"))
     desk().power_loss()
     wait(1m)
@@ -219,7 +217,7 @@ test "a restart that was planned from an old copy of the journal can't tap again
 
 test "a restart that three people feed at once runs once" with scenarios {
   with_shop(20, mill => {
-    desk().write_file("part/1.journal", journal_format.beginning("a1", sample_job))
+    write_run(1, sample_journal())
     expect plan("--out rest").exit_code == 0
 
     // The last one comes with the others, during the run or after it.
@@ -253,20 +251,17 @@ test "plan refuses a live, empty or damaged journal, and replaces no file" with 
     expect plan("--out rest --done tap")
       == failure(1, "no operation is in doubt, so leave out --done and --redo")
 
-    saved = desk().read_file("part/1.journal") else ""
-    desk().write_file("part/1.journal", saved.replace("cut x 8", "cut x 9"))
-    expect plan("--out rest") == damaged("1.journal", "its copy of the job is damaged")
+    saved = read_run(1) else ""
+    write_run(1, saved.replace("cut x 8", "cut x 9"))
+    expect plan("--out rest") == damaged(1, "its copy of the job is damaged")
   })
 }
 
 test "plan refuses a record that the feeder couldn't have written" with scenarios {
   with_shop(1, _ => {
-    progress = each(Progress { sent: 28, confirmed: 27 }, Progress { sent: 16, confirmed: 14 })
-    desk().write_file(
-      "part/1.journal",
-      journal_format.beginning("a1", sample_job) + journal_format.record("a1", progress),
-    )
-    expect plan("--out rest") == damaged("1.journal", "its last record doesn't fit its job")
+    (sent, confirmed) = each((28, 27), (16, 14))
+    write_run(1, sample_journal(sent, confirmed))
+    expect plan("--out rest") == damaged(1, "its last record doesn't fit its job")
   })
 }
 

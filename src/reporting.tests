@@ -3,13 +3,8 @@ import tasks
 import server/scenarios { CommandResult, check_all_or_nothing, wait, write_file }
 import ./journal_format
 import ./main
-import ./progress { Progress }
-import ./shop { broke, desk, failure, feed, plan, sample_job, start_feeding, status, with_shop }
-
-fn first_run(sent: Size, confirmed: Size) -> Text {
-  progress = Progress { sent, confirmed }
-  journal_format.beginning("a1", sample_job) + journal_format.record("a1", progress)
-}
+import ./runs { sample_journal }
+import ./shop { broke, desk, failure, feed, plan, start_feeding, status, with_shop, write_run }
 
 fn reported(line: Int) -> CommandResult {
   CommandResult { stdout: "run 1: cuts from line {line} on don't count\n" }
@@ -17,7 +12,7 @@ fn reported(line: Int) -> CommandResult {
 
 test "the earliest line stands, and has to have been sent" with scenarios {
   with_shop(1, _ => {
-    desk().write_file("part/1.journal", first_run(12, 9))
+    write_run(1, sample_journal(12, 9))
     not_sent = failure(1, "no command from that line on was sent")
     before = status()
     expect broke(each("14", "29", "99999999999999999999")) == not_sent and status() == before
@@ -30,7 +25,7 @@ test "the earliest line stands, and has to have been sent" with scenarios {
 
 test "a line is a whole number above 0" with scenarios {
   with_shop(1, _ => {
-    desk().write_file("part/1.journal", first_run(27, 27))
+    write_run(1, sample_journal(27, 27))
     before = status()
     expect broke(each("0", "00", "-3", "1.5", "9x", "nine", "")).exit_code == 2
     expect status() == before
@@ -53,7 +48,7 @@ test "there's nothing to report before a run, or during one" with scenarios {
 
 test "any damage to a report, even one that no longer stands, is refused" with scenarios {
   with_shop(1, _ => {
-    desk().write_file("part/1.journal", first_run(12, 9))
+    write_run(1, sample_journal(12, 9))
     expect broke("11") == reported(11) and broke("9") == reported(9)
     expect plan("--out rest").exit_code == 0
 
@@ -83,7 +78,7 @@ test "any damage to a report, even one that no longer stands, is refused" with s
 
 test "a report stands beside a torn last record" with scenarios {
   with_shop(1, _ => {
-    desk().write_file("part/1.journal", first_run(12, 9) + "sent 00")
+    write_run(1, sample_journal(12, 9) + "sent 00")
     expect broke("9") == reported(9)
     expect status().stdout.starts_with("run 1: 9 of 27 commands confirmed\n{reported(9).stdout}")
   })
@@ -91,7 +86,7 @@ test "a report stands beside a torn last record" with scenarios {
 
 test "a report is saved whole or not at all, and lasts once it has been answered" with scenarios {
   scenarios.run(main.main, autostart: false, () => {
-    write_file("part/1.journal", first_run(27, 27))
+    write_file("part/1.journal", sample_journal(27, 27))
     if each(false, true) {
       write_file("part/1.broke-20", journal_format.report("a1", 20))
     }
@@ -102,7 +97,7 @@ test "a report is saved whole or not at all, and lasts once it has been answered
 
 test "of a report and an old restart that come at once, only one is taken" with scenarios {
   with_shop(20, mill => {
-    desk().write_file("part/1.journal", first_run(10, 10))
+    write_run(1, sample_journal(10, 10))
     expect plan("--out rest").exit_code == 0
     delay = each(0ms, 1ms, 100ms)
     results = simulate(only: [], () => tasks.map([true, false], is_report => {

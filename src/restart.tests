@@ -6,6 +6,7 @@ import ./job
 import ./mill { Mill }
 import ./progress { Progress }
 import ./reference { Step }
+import ./runs { first_run }
 import ./units { Point }
 
 // The odd one's last cells hang over its edges, and its safe height is inside an approach's margin.
@@ -366,7 +367,7 @@ const job_with_operation = """
 
 test "an approach from home takes the place of a later operation that's done" {
   progress = Progress { sent: each(4..=13), confirmed: 2 }
-  run = Run { number: 1, id: "a1", job: job.parse(job_with_operation), progress }
+  run = first_run(job_with_operation, progress)
   expect plan(run, Map.of_pairs([("tap", Verdict.done)])).job_text(run).contains("""
     # The job of run 1, from line 4.
     rapid x 3 y 3 z 6

@@ -1,6 +1,8 @@
 // A simulated shop, for tests that run the real main: a mill, and a desk with a computer on it.
 import server/scenarios { CommandResult, HostProcess, TestHost, host, start_command, wait }
+import ./journal_format
 import ./main
+import ./progress { Progress }
 
 // It cuts a slot, taps a hole with a second tool, and cuts across with the first again.
 pub const sample_job = """
@@ -68,7 +70,7 @@ pub data Workpiece { journal: Text, loaded: Text, mill_options: Text = "--speed 
 
 pub fn with_workpiece(workpiece: Workpiece, scene: fn(HostProcess)) {
   with_mill(workpiece.loaded, workpiece.mill_options, mill => {
-    desk().write_file("part/1.journal", workpiece.journal)
+    write_run(1, workpiece.journal)
     scene(mill)
   })
 }
@@ -117,6 +119,19 @@ pub fn question(name: Str, lines: Str) -> Text {
       --redo {name}  if it's safe to run from its start
 
     """
+}
+
+// The runs' files in that journal.
+
+pub fn write_run(number: Int, contents: [u8]) {
+  desk().write_file("part/{number}.journal", contents)
+}
+
+pub fn read_run(number: Int) -> Text? { desk().read_file("part/{number}.journal") }
+
+// Returns none if the first run hasn't been saved.
+pub fn recorded_progress() -> Progress? {
+  journal_format.parse(try desk().read_file_bytes("part/1.journal")).progress
 }
 
 // The mill.

@@ -1,15 +1,10 @@
 import ./job
 import ./progress { Progress }
+import ./runs { first_run }
 import ./shop { sample_job }
 
 fn report_at(confirmed: Size, sent: Size, broke: Int? = none) -> Text {
-  report(Run {
-    number: 2,
-    id: "a1",
-    job: job.parse(sample_job),
-    progress: Progress { sent, confirmed },
-    broke,
-  })
+  report(Run { ..first_run(sample_job, Progress { sent, confirmed }), number: 2, broke })
 }
 
 test "a report has the settings and the metal from the confirmed commands alone" {

@@ -87,9 +87,33 @@ fn sound_job(block: Block, actions: [Action]) -> (Text, Mill) {
 // The mill got `ahead` commands further than the journal knows, and perhaps halfway through one
 // more. `back` is how many lines the machinist would like to go back by.
 data Crash { confirmed: u8, ahead: u8, is_mid_move: Bool, back: u8? }
+
+// The tool snapped in command `lost`, and the mill went on confirming. The machinist finishes the
+// operations whose bits are set in `by_hand`, and any that the mill had begun.
+data Snap { confirmed: u8, lost: u8, by_hand: u8, back: u8? }
+
+type Mishap = crash(Crash) | snap(Snap)
 type Crashes = List<Crash> where 1 <= it.size <= 4
+type Mishaps = List<Mishap> where it.size <= 3
+
+// What a mishap leaves for the planner. `trusted` commands count, and `certain` is the piece as
+// they left it. `done` has the start and the end of each operation whose verdict is `done`.
+type Aftermath {
+  run: Run,
+  trusted: Size,
+  certain: Grid,
+  verdicts: Verdicts = Map(),
+  done: List<(Int, Int)> = [],
+}
+
+fn Aftermath.decide(edit self, name: Str, start: Int, end: Int, is_done: Bool) {
+  @verdicts[name] = if is_done { :done } else { :redo }
+  if is_done { @done.push((start, end)) }
+}
 
 type Bench { machine: Mill, taps_begun: Set<Text> = Set() }
+
+fn Bench.new(text: Str) -> Bench { Bench { machine: Mill.new(job.parse(text).metal) } }
 
 fn Bench.run(edit self, commands: [Command]) {
   for next in commands {
@@ -102,6 +126,101 @@ fn Bench.stop_halfway(edit self, to: Point) {
   from = @machine.state.tip
   middle = Target { x: (from.x + to.x) / 2, y: (from.y + to.y) / 2, z: (from.z + to.z) / 2 }
   @run([:offset(Point { x: 0, y: 0, z: 0 }), :length(0), :cut(middle)])
+}
+
+// The feeder has sent as much as it may, to a mill with room for six commands.
+fn run_at(text: Str, confirmed: Size) -> Run {
+  run = first_run(text, Progress { sent: confirmed, confirmed })
+  sent = run.progress.send_limit(run.job.program, 6, false)
+  Run { ..run, progress: Progress { sent, confirmed } }
+}
+
+// Has the mill finish `ran` of the run's commands, of which `trusted` will count.
+fn Bench.run_until(edit self, take run: Run, trusted: Size, ran: Size) -> Aftermath {
+  @machine.reset()
+  @run(run.job.program.commands[..trusted])
+  certain = copy @machine.piece
+  @run(run.job.program.commands[trusted..ran])
+  Aftermath { run, trusted, certain }
+}
+
+// Runs a job up to a crash, and returns the text of its restart.
+fn Bench.interrupt(edit self, text: Str, crash: Crash) -> Text {
+  program = job.parse(text).program
+  confirmed = Int(crash.confirmed) % program.size()
+  run = run_at(text, confirmed)
+  ran = confirmed + Int(crash.ahead) % (run.progress.sent - confirmed + 1)
+  var aftermath = @run_until(run, confirmed, ran)
+
+  // The machinist finishes an operation that the mill has begun, and has it redone otherwise.
+  if entry.operations_in_doubt(run.job, run.progress) is [operation] {
+    aftermath.decide(operation.name, operation.start, operation.end, is_done: ran > operation.start)
+    if operation.start < ran < operation.end { @run(program.commands[ran..operation.end]) }
+  } else if crash.is_mid_move and ran < run.progress.sent and program.commands[ran] is :cut(_) {
+    @stop_halfway(program.states[ran + 1].tip)
+  }
+
+  aftermath.checked_restart(text, crash.back)
+}
+
+// Runs a job up to where its tool snaps, and returns the text of its restart.
+fn Bench.snap(edit self, text: Str, snap: Snap) -> Text {
+  program = job.parse(text).program
+  confirmed = program.size() - Int(snap.confirmed) % (program.size() + 1)
+  run = run_at(text, confirmed)
+  lost = Int(snap.lost) % run.progress.sent
+  var aftermath = @run_until(Run { ..run, broke: run.job.lines[lost] }, min(lost, confirmed), lost)
+  if program.commands[lost] is :cut(_) { @stop_halfway(program.states[lost + 1].tip) }
+
+  steps = reference.steps(text)
+  for start in 0..run.progress.sent {
+    :unrepeatable(name) = program.commands[start] else continue
+    end = start + 1 + (program.commands[start..].find(:end) else panic("an operation ends"))
+    if end <= aftermath.trusted { continue }
+    is_done = start < lost or (snap.by_hand >> (aftermath.verdicts.size % 8)) & 1 == 1
+    aftermath.decide(name, start, end, is_done)
+    if is_done {
+      @cut_by_hand(steps[start..end])
+      if start >= lost { expect @taps_begun.add(name) }
+    }
+  }
+
+  aftermath.checked_restart(text, snap.back)
+}
+
+fn Bench.cut_by_hand(edit self, steps: [Step]) {
+  for step in steps.filter(step => step.verb == "cut") {
+    @machine.reset()
+    @run([:home, :tool(Tool { number: 1, diameter: step.before.diameter }), :spindle(1), :feed(1)])
+    (from, to) = (step.before.tip, step.after.tip)
+    @run([:rapid(Target { x: from[0], y: from[1] }), :cut(Target { z: min(from[2], to[2]) })])
+  }
+}
+
+// Plans the restart of the job in `text`, checks it as it's saved, and returns that text.
+fn Aftermath.checked_restart(self, text: Str, back: u8?) -> Text {
+  planned = plan_going_back(@run, text, @verdicts, back)
+  saved_text = planned.job_text(@run)
+  saved = job.parse(saved_text)
+  saved.check_runnable()
+  expect saved_text.ends_with("\ncomplete\n") and saved_text.count("complete") == 1
+  expect saved.continues == "a1" and saved.planned_at == @run.progress
+  expect journal.next_run_number(@run, saved) == 2
+  expect saved.metal == planned.metal and saved.metal == @run.job.metal_after(@trusted)
+  expect holds_at_least(saved.metal, @certain)
+
+  if back is none {
+    expect @done.all(((start, _)) => (start >= planned.entry) == (start > @trusted))
+  }
+
+  if @done.all(((start, _)) => start < planned.entry) {
+    fed = @run.job.program
+    expect saved.program.commands == planned.approach.commands + fed.commands[planned.entry..]
+    expect saved.program.states[planned.approach.size()..] == fed.states[planned.entry..]
+  }
+
+  check_restart(planned, saved_text, reference.steps(text), @done)
+  saved_text
 }
 
 // Plans from a line that's some way before the usual one, or just after it. If the reference says
@@ -129,44 +248,32 @@ fn plan_going_back(run: Run, text: Str, verdicts: Verdicts, back: u8?) -> Restar
   planned
 }
 
-// Runs a job up to a crash, and returns the text of its restart.
-fn Bench.interrupt(edit self, text: Str, crash: Crash) -> Text {
-  current = job.parse(text)
-  commands = current.program.commands
-  confirmed = Int(crash.confirmed) % commands.size
-  sent = Progress { sent: confirmed, confirmed }.send_limit(current.program, 6, false)
-  ran = confirmed + Int(crash.ahead) % (sent - confirmed + 1)
-  @machine.reset()
-  @run(commands[..confirmed])
-  certain = copy @machine.piece
-  @run(commands[confirmed..ran])
-
-  // The machinist finishes an operation that the mill has begun, and has it redone otherwise.
-  var verdicts = Map<Text, Verdict>(), done = List<(Int, Int)>()
-  progress = Progress { sent, confirmed }
-  if entry.operations_in_doubt(current, progress) is [operation] {
-    verdicts[operation.name] = if ran > operation.start { :done } else { :redo }
-    if ran > operation.start { done.push((operation.start, operation.end)) }
-    if operation.start < ran < operation.end { @run(commands[ran..operation.end]) }
-  } else if crash.is_mid_move and ran < sent and commands[ran] is :cut(_) {
-    @stop_halfway(current.program.states[ran + 1].tip)
-  }
-
-  run = Run { number: 1, id: "a1", job: current, progress }
-  planned = plan_going_back(run, text, verdicts, crash.back)
-  saved_text = planned.job_text(run)
+// The restart is the job from its entry on, with an approach for each operation that's done.
+fn check_restart(planned: Restart, saved_text: Str, steps: [Step], done: [(Int, Int)]) {
   saved = job.parse(saved_text)
-  expect saved_text.ends_with("\ncomplete\n") and saved_text.count("complete") == 1
-  expect saved.metal == planned.metal and saved.continues == "a1"
-  if done.all(((start, _)) => start < planned.entry) {
-    expect saved.program.commands == planned.approach.commands + commands[planned.entry..]
-    expect saved.program.states[planned.approach.size()..]
-      == current.program.states[planned.entry..]
+  restart_steps = reference.steps(saved_text)
+  var at = planned.approach.size(), kept_from = planned.entry
+  check_approach(restart_steps[..at], saved.metal)
+  for number, (start, end) in done.filter(((start, _)) => start >= planned.entry) {
+    expect restart_steps[at..].starts_with(steps[kept_from..start])
+    at += start - kept_from
+    bypass = restart_steps[at..][..planned.bypasses[number].approach.size()]
+    check_approach(bypass, saved.metal)
+    expect bypass.last()?.after == steps[end - 1].after
+    (at, kept_from) = (at + bypass.size, end)
   }
 
-  expect holds_at_least(saved.metal, certain)
-  check_restart(planned, saved_text, reference.steps(text), done)
-  saved_text
+  expect restart_steps[at..] == steps[kept_from..]
+}
+
+fn check_approach(steps: [Step], metal: Grid) {
+  expect steps[0].verb == "home"
+  for step in steps[1..] {
+    (from, to) = (step.before.tip, step.after.tip)
+    if step.verb == "rapid" { expect not meets_metal(step, metal) }
+    if step.verb == "tool" { expect from == [0, 0, step.before.safe_height] }
+    if from[..2] != to[..2] { expect min(from[2], to[2]) >= step.before.safe_height }
+  }
 }
 
 fn holds_at_least(metal: Grid, other: Grid) -> Bool {
@@ -196,120 +303,11 @@ fn meets_metal(move: Step, metal: Grid) -> Bool {
   false
 }
 
-test "however a job is interrupted, the piece comes out the same" (
-  block: Block,
-  actions: Actions,
-  crashes: Crashes,
-) {
+// Whatever the mishaps, the last restart finishes the piece, and each tap is begun just once.
+fn check_same_piece(block: Block, actions: [Action], mishaps: [Mishap]) {
   (original, undisturbed) = sound_job(block, actions)
-  var bench = Bench { machine: Mill.new(job.parse(original).metal) }, current = original
-  for crash in crashes { current = bench.interrupt(current, crash) }
-
-  bench.machine.reset()
-  bench.run(job.parse(current).program.commands)
-  expect bench.machine.piece == undisturbed.piece and bench.machine.state == undisturbed.state
-  expect bench.taps_begun.size == actions.count(action => action is :tap(_, _, _))
-}
-
-// The tool snapped in command `lost`, and the mill went on confirming. The machinist finishes the
-// operations whose bits are set in `by_hand`, and any that the mill had begun.
-data Snap { confirmed: u8, lost: u8, by_hand: u8, back: u8? }
-
-// Runs a job up to where its tool snaps, and returns the text of its restart.
-fn Bench.snap(edit self, text: Str, snap: Snap) -> Text {
-  current = job.parse(text)
-  commands = current.program.commands
-  confirmed = commands.size - Int(snap.confirmed) % (commands.size + 1)
-  sent = Progress { sent: confirmed, confirmed }.send_limit(current.program, 6, false)
-  lost = Int(snap.lost) % sent
-  trusted = min(lost, confirmed)
-  @machine.reset()
-  @run(commands[..trusted])
-  certain = copy @machine.piece
-  @run(commands[trusted..lost])
-  if commands[lost] is :cut(_) { @stop_halfway(current.program.states[lost + 1].tip) }
-
-  steps = reference.steps(text)
-  var verdicts = Map<Text, Verdict>(), done = List<(Int, Int)>()
-  for start in 0..sent {
-    :unrepeatable(name) = commands[start] else continue
-    end = start + 1 + (commands[start..].find(:end) else panic("an operation ends"))
-    if end <= trusted { continue }
-    is_done = start < lost or (snap.by_hand >> (verdicts.size % 8)) & 1 == 1
-    verdicts[name] = if is_done { :done } else { :redo }
-    if is_done {
-      done.push((start, end))
-      @cut_by_hand(steps[start..end])
-      if start >= lost { expect @taps_begun.add(name) }
-    }
-  }
-
-  progress = Progress { sent, confirmed }
-  run = Run { number: 1, id: "a1", job: current, progress, broke: current.lines[lost] }
-  planned = plan_going_back(run, text, verdicts, snap.back)
-  saved_text = planned.job_text(run)
-  saved = job.parse(saved_text)
-  saved.check_runnable()
-  expect journal.next_run_number(run, saved) == 2 and saved.planned_at == progress
-  expect saved.metal == current.metal_after(trusted) and holds_at_least(saved.metal, certain)
-  if snap.back is none {
-    expect done.all(((start, _)) => (start >= planned.entry) == (start > trusted))
-  }
-
-  check_restart(planned, saved_text, steps, done)
-  saved_text
-}
-
-// The restart is the job from its entry on, with an approach for each operation that's done.
-fn check_restart(planned: Restart, saved_text: Str, steps: [Step], done: [(Int, Int)]) {
-  saved = job.parse(saved_text)
-  restart_steps = reference.steps(saved_text)
-  var at = planned.approach.size(), kept_from = planned.entry
-  check_approach(restart_steps[..at], saved.metal)
-  for number, (start, end) in done.filter(((start, _)) => start >= planned.entry) {
-    expect restart_steps[at..].starts_with(steps[kept_from..start])
-    at += start - kept_from
-    bypass = restart_steps[at..][..planned.bypasses[number].approach.size()]
-    check_approach(bypass, saved.metal)
-    expect bypass.last()?.after == steps[end - 1].after
-    (at, kept_from) = (at + bypass.size, end)
-  }
-
-  expect restart_steps[at..] == steps[kept_from..]
-}
-
-fn Bench.cut_by_hand(edit self, steps: [Step]) {
-  for step in steps.filter(step => step.verb == "cut") {
-    @machine.reset()
-    @run([:home, :tool(Tool { number: 1, diameter: step.before.diameter }), :spindle(1), :feed(1)])
-    (from, to) = (step.before.tip, step.after.tip)
-    @run([:rapid(Target { x: from[0], y: from[1] }), :cut(Target { z: min(from[2], to[2]) })])
-  }
-}
-
-fn check_approach(steps: [Step], metal: Grid) {
-  expect steps[0].verb == "home"
-  for step in steps[1..] {
-    (from, to) = (step.before.tip, step.after.tip)
-    if step.verb == "rapid" { expect not meets_metal(step, metal) }
-    if step.verb == "tool" { expect from == [0, 0, step.before.safe_height] }
-    if from[..2] != to[..2] { expect min(from[2], to[2]) >= step.before.safe_height }
-  }
-}
-
-type Mishap = crash(Crash) | snap(Snap)
-type Mishaps = List<Mishap> where it.size <= 3
-
-test "wherever a tool snaps, the piece comes out the same" (
-  block: Block,
-  actions: Actions,
-  first: Snap,
-  later: Mishaps,
-) {
-  (original, undisturbed) = sound_job(block, actions)
-  var bench = Bench { machine: Mill.new(job.parse(original).metal) }
-  var current = bench.snap(original, first)
-  for mishap in later {
+  var bench = Bench.new(original), current = original
+  for mishap in mishaps {
     current = match mishap {
       :crash(crash) => bench.interrupt(current, crash)
       :snap(snap) => bench.snap(current, snap)
@@ -320,6 +318,23 @@ test "wherever a tool snaps, the piece comes out the same" (
   bench.run(job.parse(current).program.commands)
   expect bench.machine.piece == undisturbed.piece and bench.machine.state == undisturbed.state
   expect bench.taps_begun.size == actions.count(action => action is :tap(_, _, _))
+}
+
+test "however a job is interrupted, the piece comes out the same" (
+  block: Block,
+  actions: Actions,
+  crashes: Crashes,
+) {
+  check_same_piece(block, actions, crashes.map(crash => Mishap.crash(crash)))
+}
+
+test "wherever a tool snaps, the piece comes out the same" (
+  block: Block,
+  actions: Actions,
+  first: Snap,
+  later: Mishaps,
+) {
+  check_same_piece(block, actions, [Mishap.snap(first)] + later)
 }
 
 fn passes_check(text: Str) -> Bool {
@@ -334,7 +349,7 @@ test "a restart passes check, unless it has lost more than its final newline" (
   column: u8,
 ) {
   var current = sound_job(block, actions).0
-  var bench = Bench { machine: Mill.new(job.parse(current).metal) }
+  var bench = Bench.new(current)
   for crash in crashes { current = bench.interrupt(current, crash) }
   expect passes_check(current) and passes_check(current.trim_suffix("\n"))
 

@@ -19,6 +19,24 @@ pub type Undecided =
   | nothing_in_doubt                  // There's a verdict, but no operation for it to be about.
   | not_in_doubt(Text)                // No operation that's in doubt has this name.
 
+// `fed` is the job that the operations are in.
+pub fn Undecided.message(self, fed: Job) -> Text {
+  match self {
+    :needs_machinist(operations) => operations.map(operation => operation.question(fed)).join("\n")
+    :nothing_in_doubt => "no operation is in doubt, so leave out --done and --redo"
+    :not_in_doubt(name) => "nobody asked about `{name}`, so leave out its verdict"
+  }
+}
+
+fn Operation.question(self, fed: Job) -> Text {
+  """
+    Nobody knows how far `{@name}` got ({fed.describe_lines(@start, @end)}), and it's unrepeatable.
+    Once the mill has stopped, free the tool and look at the workpiece. Then plan again with:
+      --done {@name}  if it's finished, by the mill or by hand
+      --redo {@name}  if it's safe to run from its start
+    """
+}
+
 // Why the restart can't enter at the line that the machinist chose.
 pub type BadEntry =
   | no_command

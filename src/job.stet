@@ -29,6 +29,10 @@ pub type Job {
 pub data BadJob { line: Int, message: Text }
 pub data CutShort {}
 
+pub fn CutShort.message(self) -> Text {
+  "the restart was cut short: it has no `complete` line. Copy or plan it again"
+}
+
 // If any of the file's lines makes it a restart, its last line shows that its end wasn't lost.
 pub spec fn is_whole(text: Str) -> Bool {
   if has_continues(text.lines()) { ends_with_complete(text.lines()) } else { true }

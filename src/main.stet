@@ -5,7 +5,7 @@ import io
 import net
 import settings
 import system
-import ./entry { BadEntry, Operation, Undecided, Verdict, Verdicts }
+import ./entry { BadEntry, Undecided, Verdict, Verdicts }
 import ./feeder
 import ./job { BadJob, CutShort }
 import ./journal
@@ -239,32 +239,15 @@ fn plan(folder: Path, out: Path, verdicts: Verdicts, from: Int?) -> Exit {
   }
 
   planned = restart.plan(last, verdicts, from) catch Undecided(undecided) {
-    return match undecided {
-      :nothing_in_doubt =>
-        report(:failed, "no operation is in doubt, so leave out --done and --redo")
-      :not_in_doubt(name) =>
-        report(:failed, "nobody asked about `{name}`, so leave out its verdict")
-      :needs_machinist(operations) => {
-        for operation in operations { Console.print(question_for_machinist(last, operation)) }
-        :needs_machinist
-      }
-    }
+    message = undecided.message(last.job)
+    if undecided is not :needs_machinist(_) { return report(:failed, message) }
+    Console.print(message)
+    return :needs_machinist
   }
 
   io.save_new(out, planned.job_text(last))
   Console.print("saved a job that continues run {last.number} from {planned.place(last)}")
   :done
-}
-
-fn question_for_machinist(last: journal.Run, operation: Operation) -> Text {
-  name = operation.name
-  lines = last.job.describe_lines(operation.start, operation.end)
-  """
-    Nobody knows how far `{name}` got ({lines}), and it's unrepeatable.
-    Once the mill has stopped, free the tool and look at the workpiece. Then plan again with:
-      --done {name}  if it's finished, by the mill or by hand
-      --redo {name}  if it's safe to run from its start
-    """
 }
 
 fn simulate_mill(path: Path, options: MillOptions) -> Exit {
@@ -326,7 +309,7 @@ fn main() -> u8 {
   exit = run(request) catch e {
     report(:failed, match e {
       BadJob(bad) => "line {bad.line}: {bad.message}"
-      CutShort(_) => "the restart was cut short: it has no `complete` line. Copy or plan it again"
+      CutShort(short) => short.message()
       BadEntry(bad) => bad.message()
       journal.Problem(problem) => problem.message()
       Trouble(trouble) => trouble.message()

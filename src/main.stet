@@ -12,7 +12,7 @@ import ./journal
 import ./link { Trouble }
 import ./mill { Mill }
 import ./mill_server { Speed }
-import ./piece_file { PieceFile }
+import ./piece_file
 import ./protocol { BufferSize }
 import ./restart
 import ./status
@@ -255,22 +255,7 @@ fn simulate_mill(path: Path, options: MillOptions) -> Exit {
 
   text = io.read_text(path)
   loaded = job.parse(text)
-  var file: PieceFile? = none
-  if options.piece?.path() is some(piece) {
-    // A saved piece has no commands, and the mill may carry on in the same file.
-    is_loaded = io.is_same_file(path, piece)
-    if is_loaded and loaded.program.size() > 0 {
-      return report(:failed, "--piece would replace the job")
-    }
-
-    if not is_loaded and io.stat(piece) is not none {
-      advice = "Carry on with it by `mill {piece} --piece {piece}`, or choose another file"
-      return report(:failed, "{piece} exists. {advice}")
-    }
-
-    file = PieceFile.new(piece, if is_loaded { text } else { none })
-  }
-
+  file = options.piece.map(piece => piece_file.take_on(piece.path(), path, text, loaded))
   listener = net.listen(options.listen.host, options.listen.port)
   var machine = Mill.new(loaded.metal)
   running = mill_server.Options { buffer_size: options.buffer, speed: options.speed }
@@ -312,6 +297,7 @@ fn main() -> u8 {
       CutShort(short) => short.message()
       BadEntry(bad) => bad.message()
       journal.Problem(problem) => problem.message()
+      piece_file.Refusal(refusal) => refusal.message()
       Trouble(trouble) => trouble.message()
       io.Error(problem) => "{problem.unquoted()}"
       error.Error(problem) => problem.operator_message()

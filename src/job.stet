@@ -13,7 +13,7 @@ import ./words { Mistake }
 
 pub type Job {
   pub readonly program: Program,
-  pub readonly lines: List<Int>,                    // the number of each command's line in the file
+  pub readonly lines: List<Size>,                   // the number of each command's line in the file
   pub readonly metal: Grid,                         // what's there before the first command
   pub readonly continues: Text? = none,             // the id of the run that it's a restart of
   pub readonly planned_at: Progress = Progress {},  // how far its plan knew that run to have got
@@ -95,7 +95,7 @@ fn Job.new(block: Stock) -> Job {
   Job { program: Program.new(block), lines: [], metal: Grid.uncut(block) }
 }
 
-fn Job.add_line(edit self, line: [Str], number: Int) {
+fn Job.add_line(edit self, line: [Str], number: Size) {
   proved require every earlier in @lines { earlier < number }
 
   if @is_complete {

@@ -54,12 +54,15 @@ data FeedOptions {
   journal: cli.File,    // the folder for this workpiece's journal
 }
 
-// This is text, so that a number that's too large for an Int is only past the end of the job.
+// This is text, so that no number is a wrong command line for being too large.
 type Line = Text where is_above_zero(it), "should be a whole number above 0"
 
 fn is_above_zero(word: Str) -> Bool {
   word.bytes.all(digit => digit.is_digit()) and word.bytes.any(digit => digit != '0')
 }
+
+// A number that's too large for an Int is past the end of any job, just as the largest Int is.
+fn line_number(line: Line) -> Int { line.to_int() else Int.max_value() }
 
 data JournalOptions {
   journal: cli.File,  // the folder of this workpiece's journal
@@ -184,7 +187,7 @@ fn report_break(folder: Path, line: Line) {
 
   locked = journal.lock(folder)
   last = locked.ended_run() else fail journal.Problem.empty
-  standing = locked.report_break(last, line.to_int() else fail journal.Problem.not_sent)
+  standing = locked.report_break(last, line_number(line))
   Console.print(status.lost_cuts(last.number, standing))
 }
 
@@ -202,9 +205,6 @@ fn PlanOptions.verdicts(self) -> Verdicts {
   for name in @redo { verdicts[name] = :redo }
   verdicts
 }
-
-// A number that's too large for an Int is past the end of any job, just as the largest Int is.
-fn PlanOptions.from_line(self) -> Int? { @from.map(line => line.to_int() else Int.max_value()) }
 
 fn plan(folder: Path, out: Path, verdicts: Verdicts, from: Int?) -> Exit {
   // What's saved is the plan for the latest run, with the machinist's own verdicts and line.
@@ -276,7 +276,7 @@ fn run(request: Rejoin) -> Exit {
       options.journal.path(),
       options.out.path(),
       options.verdicts(),
-      options.from_line(),
+      options.from.map(line_number),
     )
     :mill(file, options) => return simulate_mill(file.path(), options)
   }

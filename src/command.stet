@@ -46,7 +46,7 @@ pub fn parse(line: [Str]) -> Command {
     ["cut", ..] => :cut(parse_target(line[1..]))
     ["unrepeatable", name] => :unrepeatable(parse_name(name))
     ["end"] => :end
-    else => fail mistake("`{line.join(" ")}` isn't a command")
+    else => fail words.not_a_command(line)
   }
 }
 

@@ -1,10 +1,10 @@
 // Reads a job file.
 import ./carving
 import ./command
+import ./continuation { Continuation }
 import ./grid { Grid }
 import ./grid_text
 import ./program { Program }
-import ./progress { Progress }
 import ./state { Refusal }
 import ./stock { Stock }
 import ./sweep { Sweep }
@@ -13,12 +13,10 @@ import ./words { Mistake }
 
 pub type Job {
   pub readonly program: Program,
-  pub readonly lines: List<Size>,                   // the number of each command's line in the file
-  pub readonly metal: Grid,                         // what's there before the first command
-  pub readonly continues: Text? = none,             // the id of the run that it's a restart of
-  pub readonly planned_at: Progress = Progress {},  // how far its plan knew that run to have got
-  pub readonly planned_break: Int? = none,          // the line that its plan knew the tool broke at
-  pub readonly is_complete: Bool = false,           // it ends with a `complete` line
+  pub readonly lines: List<Size>,                // the number of each command's line in the file
+  pub readonly metal: Grid,                      // what's there before the first command
+  pub readonly continues: Continuation? = none,  // the run that it's a restart of
+  pub readonly is_complete: Bool = false,        // it ends with a `complete` line
 }
   claim @metal.stock == @program.stock
   claim @lines.size == @program.commands.size
@@ -103,20 +101,7 @@ fn Job.add_line(edit self, line: [Str], number: Size) {
   }
 
   match line {
-    ["continues", run_id, "sent", sent, "confirmed", confirmed] if @continues is none => {
-      @planned_at = parse_progress(sent, confirmed)
-      @continues = run_id
-    }
-
-    ["continues", run_id, "sent", sent, "confirmed", confirmed, "broke", broken_line]
-        if @continues is none => {
-      @planned_at = parse_progress(sent, confirmed)
-      @planned_break = words.whole_number(broken_line, 1, Size.largest())
-      @continues = run_id
-    }
-
-    // Journals on the owner's disk hold restarts that have no counts.
-    ["continues", run_id] if @continues is none => @continues = run_id
+    ["continues", ..] if @continues is none => @continues = continuation.parse(line)
     ["metal", ..] => grid_text.read_line(edit @metal, line[1..])
     ["complete"] => @is_complete = true
     else => {
@@ -124,11 +109,6 @@ fn Job.add_line(edit self, line: [Str], number: Size) {
       @lines.push(number)
     }
   }
-}
-
-fn parse_progress(sent_word: Str, confirmed_word: Str) -> Progress {
-  sent = words.whole_number(sent_word, 0, Size.largest())
-  Progress { sent, confirmed: words.whole_number(confirmed_word, 0, sent) }
 }
 
 // These rules aren't in `parse`, since a mill can be loaded with a saved piece, which has nothing

@@ -1,4 +1,5 @@
 import ./command { Tool }
+import ./progress { Progress }
 import ./state { State }
 import ./units { Extent, Point }
 
@@ -103,14 +104,14 @@ test "any stock and its metal read back as they were written" (
 }
 
 test "a job continues at most one run" {
-  expect parse(header + "continues a1").continues == "a1"
+  expect parse(header + "continues a1").continues?.run_id == "a1"
   expect complaint(header + "continues a1\ncontinues b2") == "3: `continues b2` isn't a command"
 }
 
 test "a restart says how far its run had got, or else is taken to know nothing of it" {
   counted = header + "continues a1 sent 9 confirmed 4\n"
-  expect parse(counted).planned_at == Progress { sent: 9, confirmed: 4 }
-  expect parse(header + "continues a1").planned_at == Progress { sent: 0, confirmed: 0 }
+  expect parse(counted).continues?.progress == Progress { sent: 9, confirmed: 4 }
+  expect parse(header + "continues a1").continues?.progress == Progress { sent: 0, confirmed: 0 }
   expect complaint(header + "continues a1 sent 3 confirmed 4")
     == "2: `4` should be a whole number from 0 to 3"
   expect complaint(counted + "continues b2 sent 0 confirmed 0").ends_with("isn't a command")
@@ -118,8 +119,9 @@ test "a restart says how far its run had got, or else is taken to know nothing o
 
 test "a restart may say where its plan knew the tool to have broken" {
   counted = header + "continues a1 sent 9 confirmed 4"
-  expect parse(counted).planned_break is none and parse(counted + " broke 7").planned_break == 7
-  expect parse(counted + " broke 7").planned_at == Progress { sent: 9, confirmed: 4 }
+  expect parse(counted).continues is some(Continuation { broke: none, .. })
+  expect parse(counted + " broke 7").continues?.broke == 7
+  expect parse(counted + " broke 7").continues?.progress == Progress { sent: 9, confirmed: 4 }
   expect complaint(counted + " broke 0").starts_with("2: `0` should be a whole number from 1 to ")
   expect complaint(counted + each(" broke", " broke 7 broke 6")).ends_with("isn't a command")
 }

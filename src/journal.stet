@@ -5,6 +5,7 @@
 // lost. A marker's name has the run's number and id, so there's nothing in it to be damaged.
 import codec
 import io
+import ./continuation { Continuation }
 import ./job { Job }
 import ./journal_format
 import ./progress { Progress }
@@ -24,6 +25,11 @@ pub fn Run.trusted(self) -> Progress {
 
   line = @broke else return @progress
   Progress { ..@progress, confirmed: min(@progress.confirmed, @job.commands_before(line)) }
+}
+
+// What a restart that's planned now says about the run.
+pub fn Run.continuation(self) -> Continuation {
+  Continuation { run_id: @id, progress: @progress, broke: @broke }
 }
 
 // The feeder could have got this far in the job, and each of the job's operations has an end.
@@ -255,24 +261,27 @@ pub fn next_run_number(latest: Run?, next: Job) -> Size {
   claim never panics
   claim succeeds == match latest {
     none => next.continues is none
-    some(run) => next.continues == run.id
-      and next.planned_at.sent >= run.progress.sent
-      and next.planned_at.confirmed >= run.progress.confirmed
-      and (if run.broke is some(line) { next.planned_break is some(known) and known <= line })
+    some(run) => next.continues is some(known)
+      and known.run_id == run.id
+      and known.progress.sent >= run.progress.sent
+      and known.progress.confirmed >= run.progress.confirmed
+      and (if run.broke is some(line) { known.broke is some(own) and own <= line })
       and run.number < Size.largest()
   }
 
   claim if succeeds and latest is some(run) { result > run.number }
 
-  if next.continues != latest?.id { fail Problem.out_of_turn }
-  run = latest else return 1
+  if latest is none and next.continues is none { return 1 }
+  run = latest else fail Problem.out_of_turn
+  known = next.continues else fail Problem.out_of_turn
+  if known.run_id != run.id { fail Problem.out_of_turn }
 
-  if run.broke is some(line) and not (next.planned_break is some(known) and known <= line) {
+  if run.broke is some(line) and not (known.broke is some(own) and own <= line) {
     fail Problem.tool_broke(line)
   }
 
   // It may have been planned from a copy of the journal that was taken before the run ended.
-  if next.planned_at.is_behind(run.progress) { fail Problem.stale }
+  if known.progress.is_behind(run.progress) { fail Problem.stale }
   Size.of(run.number + 1) else fail Problem.damaged(run.number, "its number is too high")
 }
 

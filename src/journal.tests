@@ -48,7 +48,7 @@ test "a restart of a reported run has to know that line, or an earlier one" {
   planned_with = each(none, some(9), some(10), some(11))
   known = Run { ..run, broke: planned_with }
   saved = job.parse(restart.plan(known, Map()).job_text(known))
-  expect saved.planned_at == progress and saved.planned_break == planned_with
+  expect saved.continues == Continuation { run_id: "a1", progress, broke: planned_with }
   expect next_run_number(run, saved) == 2
 
   reported = Run { ..run, broke: 10 }

@@ -193,7 +193,7 @@ test "a restart of one workpiece can't be fed to another" with scenarios {
     expect desk().run_command("feed rest --mill server:7070 --journal other") == out_of_turn()
 
     // Only the run's id tells them apart, so it has to be too long to match by chance.
-    run_id = job.parse(desk().read_file("rest") else "").continues
+    run_id = job.parse(desk().read_file("rest") else "").continues?.run_id
     expect run_id?.size == 16
   })
 }

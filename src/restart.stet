@@ -138,9 +138,7 @@ pub fn Restart.place(self, run: Run) -> Text {
 }
 
 pub fn Restart.job_text(self, run: Run) -> Text {
-  counts = "sent {run.progress.sent} confirmed {run.progress.confirmed}"
-  report = if run.broke is some(line) { " broke {line}" } else { "" }
-  var text = "{@metal.stock.line()}\ncontinues {run.id} {counts}{report}\n\n# The approach.\n"
+  var text = "{@metal.stock.line()}\n{run.continuation().line()}\n\n# The approach.\n"
   add_commands(edit text, @approach.commands)
 
   text.add("\n# The job of run {run.number}, from {@place(run)}.\n")

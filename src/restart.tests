@@ -204,7 +204,7 @@ fn Aftermath.checked_restart(self, text: Str, back: u8?) -> Text {
   saved = job.parse(saved_text)
   saved.check_runnable()
   expect saved_text.ends_with("\ncomplete\n") and saved_text.count("complete") == 1
-  expect saved.continues == "a1" and saved.planned_at == @run.progress
+  expect saved.continues?.run_id == "a1" and saved.continues?.progress == @run.progress
   expect journal.next_run_number(@run, saved) == 2
   expect saved.metal == planned.metal and saved.metal == @run.job.metal_after(@trusted)
   expect holds_at_least(saved.metal, @certain)

@@ -6,6 +6,8 @@ pub data Mistake { message: Text }
 
 pub fn mistake(message: Str) -> Mistake { Mistake { message } }
 
+pub fn not_a_command(line: [Str]) -> Mistake { mistake("`{line.join(" ")}` isn't a command") }
+
 // Splits a line at its spaces, and leaves out its comment.
 pub fn split(line: Str) -> List<Str> { line.cut('#').0.words().list() }
 

@@ -1,3 +1,4 @@
+import ./carving
 import ./job
 
 const setup = """
@@ -31,7 +32,7 @@ const settings = """
 // Returns the approach to where the job ends.
 fn approach_after(text: Str) -> Text {
   done = job.parse(text)
-  approach = build(done.metal_after(done.program.size()), done.program.last_state())
+  approach = build(carving.metal_after(done, done.program.size()), done.program.last_state())
   approach.commands.map(next => next.line()).join("\n")
 }
 

@@ -30,6 +30,10 @@ pub fn Course.new(move: Sweep) -> Course {
 // A square of cells, `side` of them each way, that starts at a row and a column.
 pub data Patch { row: Size, column: Size, side: Extent, cell: Extent }
 
+// How far the corner of a square is from its middle, if its side is 1. That's half the square root
+// of 2, rounded up so that the estimate can only look at too many cells.
+const half_diagonal = 0.7072
+
 // If this is false, the move clears none of the patch's cells to below `height`.
 pub inline fn Course.may_lower(self, patch: Patch, height: Int) -> Bool {
   if height <= max(@low_end.z, 0) { return false }
@@ -37,7 +41,7 @@ pub inline fn Course.may_lower(self, patch: Patch, height: Int) -> Bool {
   // To clear a cell, the cutter has to reach at least half a cell beyond its middle. That's up to
   // `spread` from the patch's middle. The extra micron is far more than any rounding.
   (cell, side) = (F64(patch.cell), F64(patch.side))
-  spread = (side - 1.0) * cell * 0.7072
+  spread = (side - 1.0) * cell * half_diagonal
   reach = (F64(@move.diameter) - cell) / 2.0 + spread + 1.0
 
   x = (F64(patch.column) + side / 2.0) * cell - F64(@low_end.x)

@@ -1,5 +1,4 @@
 // Reads a job file.
-import ./carving
 import ./command
 import ./continuation { Continuation }
 import ./grid { Grid }
@@ -7,8 +6,6 @@ import ./grid_text
 import ./program { Program }
 import ./state { Refusal }
 import ./stock { Stock }
-import ./sweep { Sweep }
-import ./units { Point }
 import ./words { Mistake }
 
 pub type Job {
@@ -138,90 +135,5 @@ pub fn Job.describe_lines(self, start: Size, end: Size) -> Text {
     "line {@lines[start]}"
   } else {
     "lines {@lines[start]} to {@lines[end - 1]}"
-  }
-}
-
-// Returns the metal that may remain once the first `confirmed` commands have run.
-pub fn Job.metal_after(self, confirmed: Size) -> Grid {
-  require confirmed <= @program.commands.size
-
-  claim never panics
-
-  // A cell is as high as it was at the start, unless one of the confirmed cuts went that low over
-  // all of it.
-  claim @is_explained(result, confirmed)
-
-  // So the grid leaves out no metal that may be there.
-  claim every point: Point {
-    if @may_have_metal_at(point, confirmed) { result.holds(point) }
-  }
-
-  var metal = @metal, broad = List<Sweep>()
-  for index in 0..confirmed {
-    invariant @is_explained(metal, confirmed)
-    invariant every move in broad { @has_cut(move, confirmed) }
-
-    if @program.commands[index] is :cut(_) and @program.sweep(index) is some(move) {
-      if carving.is_worthwhile(move, metal.stock.cell) { broad.push(move) } else { metal.cut(move) }
-    }
-  }
-
-  carving.cut_all(edit metal, broad)
-
-  prove every point: Point {
-    if @may_have_metal_at(point, confirmed) { metal.holds(point) }
-  } by {
-    keeps_uncut_metal(self, metal, confirmed, point)
-  }
-
-  metal
-}
-
-spec fn Job.has_cut(self, move: Sweep, confirmed: Int) -> Bool {
-  confirmed <= @program.commands.size and any index in 0..confirmed {
-    @program.commands[index] is :cut(_) and @program.sweep(index) == move
-  }
-}
-
-// There was metal here when the job began, and no confirmed cut has passed through it.
-pub spec fn Job.may_have_metal_at(self, point: Point, confirmed: Int) -> Bool {
-  @metal.holds(point) and not any index in 0..confirmed {
-    @program.touches(index, point) and @program.commands[index] is :cut(_)
-  }
-}
-
-pub spec fn Job.is_explained(self, metal: Grid, confirmed: Int) -> Bool {
-  metal.stock == @metal.stock
-    and confirmed <= @program.commands.size
-    and every row in 0..metal.heights.size {
-      every column in 0..metal.heights[row].size {
-        metal.heights[row][column] == @metal.heights[row][column] or any index in 0..confirmed {
-          @program.commands[index] is :cut(_)
-            and @program.sweep(index) is some(move)
-            and move.clears(metal.stock.square(row, column), metal.heights[row][column])
-        }
-      }
-    }
-}
-
-proof fn keeps_uncut_metal(job: Job, metal: Grid, confirmed: Int, point: Point) {
-  require job.is_explained(metal, confirmed) and job.may_have_metal_at(point, confirmed)
-
-  claim metal.holds(point)
-
-  row = point.y / metal.stock.cell
-  column = point.x / metal.stock.cell
-  square = metal.stock.square(row, column)
-  height = metal.heights[row][column]
-  prove every index in 0..confirmed {
-    if job.program.sweep(index) is some(move)
-        and move.clears(square, height)
-        and point.z >= height {
-      job.program.touches(index, point)
-    }
-  } by {
-    if job.program.sweep(index) is some(move) {
-      sweep.touches_all_it_clears(move, square, height, point)
-    }
   }
 }

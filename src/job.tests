@@ -64,21 +64,6 @@ test "an unrepeatable operation is closed, and begins and ends above the stock" 
   expect complaint(start + "end") == "6: this `end` has no `unrepeatable`"
 }
 
-const slot = header + ready + "rapid x 5 y 5\ncut z 3\ncut x 15\nrapid z 1\n"
-
-test "only the confirmed cuts remove metal, and a rapid move removes none" {
-  job = parse(slot)
-  expect grid_text.lines(job.metal_after(5)) == ""
-  expect grid_text.lines(job.metal_after(6)) == "metal 4 4*5 2*3 14*5\nmetal 5 4*5 2*3 14*5\n"
-  expect grid_text.lines(job.metal_after(7)) == "metal 4 4*5 12*3 4*5\nmetal 5 4*5 12*3 4*5\n"
-  expect job.metal_after(8) == job.metal_after(7)
-}
-
-test "a job can start from metal that's already been cut" {
-  left = parse(slot).metal_after(7)
-  expect parse(header + "home\n" + grid_text.lines(left)).metal == left
-}
-
 type Cells = Int where 1 <= it <= 6
 type Cell = Int where 1 <= it <= 100_000
 

@@ -1,5 +1,6 @@
 // Makes the job that continues an interrupted run.
 import ./approach
+import ./carving
 import ./command { Command }
 import ./entry { Operation, Verdicts }
 import ./grid { Grid }
@@ -25,10 +26,15 @@ pub fn plan(run: Run, verdicts: Verdicts, from: Int? = none) -> Restart {
   claim terminates
   claim fails == (entry.choose(run.job, run.trusted(), verdicts, from) fails _)
 
-  claim if succeeds { run.job.is_explained(result.metal, run.trusted().confirmed) }
+  claim if succeeds {
+    carving.is_explained(run.job, result.metal, run.trusted().confirmed)
+  }
 
   // The grid is the same wherever the restart enters.
-  claim if succeeds { result.metal == run.job.metal_after(run.trusted().confirmed) }
+  claim if succeeds {
+    result.metal == carving.metal_after(run.job, run.trusted().confirmed)
+  }
+
   claim if succeeds {
     entry.choose(run.job, run.trusted(), verdicts, from) returns choice
       and result.entry == choice.entry
@@ -45,7 +51,7 @@ pub fn plan(run: Run, verdicts: Verdicts, from: Int? = none) -> Restart {
   }
 
   choice = entry.choose(run.job, run.trusted(), verdicts, from)
-  metal = run.job.metal_after(run.trusted().confirmed)
+  metal = carving.metal_after(run.job, run.trusted().confirmed)
   way_in = approach_to(choice.entry, metal, run)
   var bypasses = List<Bypass>()
   for operation in choice.left_out {
@@ -63,7 +69,7 @@ fn approach_to(index: Size, metal: Grid, run: Run) -> Program {
   proved require index <= run.job.program.size() and metal.stock == run.job.program.stock
   proved require entry.can_enter(run.job.program, run.job.program.states[index])
   proved require every point: Point {
-    if run.job.may_have_metal_at(point, run.trusted().confirmed) { metal.holds(point) }
+    if carving.may_have_metal_at(run.job, point, run.trusted().confirmed) { metal.holds(point) }
   }
 
   claim never panics
@@ -102,7 +108,7 @@ spec fn avoids_metal(way_in: Program, run: Run) -> Bool {
   every index in 0..way_in.commands.size {
     every point: Point {
       if way_in.commands[index] is :rapid(_) and way_in.touches(index, point) {
-        not run.job.may_have_metal_at(point, run.trusted().confirmed)
+        not carving.may_have_metal_at(run.job, point, run.trusted().confirmed)
       }
     }
   }
@@ -114,7 +120,7 @@ proof fn harmless_approach_avoids_metal(way_in: Program, metal: Grid, run: Run) 
   }
 
   require every point: Point {
-    if run.job.may_have_metal_at(point, run.trusted().confirmed) { metal.holds(point) }
+    if carving.may_have_metal_at(run.job, point, run.trusted().confirmed) { metal.holds(point) }
   }
 
   claim avoids_metal(way_in, run)

@@ -206,7 +206,7 @@ fn Aftermath.checked_restart(self, text: Str, back: u8?) -> Text {
   expect saved_text.ends_with("\ncomplete\n") and saved_text.count("complete") == 1
   expect saved.continues?.run_id == "a1" and saved.continues?.progress == @run.progress
   expect journal.next_run_number(@run, saved) == 2
-  expect saved.metal == planned.metal and saved.metal == @run.job.metal_after(@trusted)
+  expect saved.metal == planned.metal and saved.metal == carving.metal_after(@run.job, @trusted)
   expect holds_at_least(saved.metal, @certain)
 
   if back is none {

@@ -1,4 +1,5 @@
 // Describes a run for the machinist.
+import ./carving
 import ./entry
 import ./grid { Grid, Height }
 import ./journal { Run }
@@ -25,7 +26,7 @@ pub fn report(run: Run) -> Text {
     lines.push("\n{settings(run.job.program.states[confirmed])}")
   }
 
-  lines.push("\n{map(run.job.metal_after(run.trusted().confirmed))}")
+  lines.push("\n{map(carving.metal_after(run.job, run.trusted().confirmed))}")
   lines.join("\n")
 }
 

@@ -1,10 +1,26 @@
-// However the grid is worked out, it has to be what comes of trying every cut on every cell.
 import ./command { Command, Target, Tool }
-import ./grid { Grid }
-import ./job { Job }
+import ./grid_text
 import ./stock { Stock }
 import ./units { millimeters }
 
+const stock_line = "stock 20 10 5 cell 1 clearance 10\n"
+const ready = "home\ntool 1 diameter 4\nspindle 900\nfeed 100\n"
+const slot = stock_line + ready + "rapid x 5 y 5\ncut z 3\ncut x 15\nrapid z 1\n"
+
+test "only the confirmed cuts remove metal, and a rapid move removes none" {
+  fed = job.parse(slot)
+  expect grid_text.lines(metal_after(fed, 5)) == ""
+  expect grid_text.lines(metal_after(fed, 6)) == "metal 4 4*5 2*3 14*5\nmetal 5 4*5 2*3 14*5\n"
+  expect grid_text.lines(metal_after(fed, 7)) == "metal 4 4*5 12*3 4*5\nmetal 5 4*5 12*3 4*5\n"
+  expect metal_after(fed, 8) == metal_after(fed, 7)
+}
+
+test "a job can start from metal that's already been cut" {
+  left = metal_after(job.parse(slot), 7)
+  expect job.parse(stock_line + "home\n" + grid_text.lines(left)).metal == left
+}
+
+// However the grid is worked out, it has to be what comes of trying every cut on every cell.
 fn plain_metal_after(fed: Job, confirmed: Size) -> Grid {
   var metal = fed.metal
   for index in 0..confirmed {
@@ -85,5 +101,5 @@ fn job_text(tick: Int, actions: [Action]) -> Text {
 test "each cell is as low as the deepest cut that cleared it" (scale: Scale, actions: Actions) {
   fed = job.parse(job_text(scale.tick, actions))
   confirmed = fed.program.size()
-  expect fed.metal_after(confirmed) == plain_metal_after(fed, confirmed)
+  expect metal_after(fed, confirmed) == plain_metal_after(fed, confirmed)
 }

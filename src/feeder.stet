@@ -1,10 +1,10 @@
 // Keeps the mill's buffer full, and the journal ahead of the mill.
 import tasks
-import ./journal { Recorder }
 import ./link { Link, Trouble }
 import ./program { Program }
 import ./progress { Progress }
 import ./protocol { Reply }
+import ./recorder { Recorder }
 
 pub type Ending = finished | stopped | alarm(Text) | interrupted(Trouble)
 

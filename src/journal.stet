@@ -5,42 +5,15 @@
 // lost. A marker's name has the run's number and id, so there's nothing in it to be damaged.
 import codec
 import io
-import ./continuation { Continuation }
 import ./job { Job }
 import ./journal_format
-import ./progress { Progress }
+import ./recorder { Recorder }
+import ./run { Run }
 
-// If a broken tool has been reported, `broke` is the line of the job from which nothing counts.
-pub data Run { number: Size, id: Text, job: Job, progress: Progress, broke: Int? = none }
-
-// The run's progress, as if the mill had confirmed nothing with a broken tool.
-pub fn Run.trusted(self) -> Progress {
-  claim result.sent == @progress.sent and result.confirmed <= @progress.confirmed
-
-  // A command is trusted just when it was confirmed, and comes before any line that's reported.
-  claim every index in 0..@job.lines.size {
-    (index < result.confirmed)
-      == (index < @progress.confirmed and not (@broke is some(line) and @job.lines[index] >= line))
-  }
-
-  line = @broke else return @progress
-  Progress { ..@progress, confirmed: min(@progress.confirmed, @job.commands_before(line)) }
-}
-
-// What a restart that's planned now says about the run.
-pub fn Run.continuation(self) -> Continuation {
-  Continuation { run_id: @id, progress: @progress, broke: @broke }
-}
-
-// The feeder could have got this far in the job, and each of the job's operations has an end.
-pub spec fn Run.is_sound(self) -> Bool {
-  @progress.is_possible_for(@job.program) and not @job.program.last_state().in_operation
-}
-
-spec fn Run.is_saved_as(self, bytes: [u8]) -> Bool {
+spec fn is_saved_as(run: Run, bytes: [u8]) -> Bool {
   contents = journal_format.parse(bytes) catch _ { return false }
   fed = job.parse(contents.job_text) catch _ { return false }
-  @id == contents.run_id and @progress == contents.progress and @job == fed
+  run.id == contents.run_id and run.progress == contents.progress and run.job == fed
 }
 
 pub type Problem =
@@ -89,7 +62,7 @@ pub fn latest_run(folder: Path) -> Run? {
     io.open(run_file(folder, run.number)) returned _
       and io.open.calls.size == 1
       and any io.File.read_exact(_, at, size) returned some(bytes) {
-        at == 0 and io.File.size returned size and run.is_saved_as(bytes)
+        at == 0 and io.File.size returned size and is_saved_as(run, bytes)
       }
   }
 
@@ -285,9 +258,6 @@ pub fn next_run_number(latest: Run?, next: Job) -> Size {
   Size.of(run.number + 1) else fail Problem.damaged(run.number, "its number is too high")
 }
 
-// Adds records to one run's file.
-pub type Recorder { run_id: Text, file: io.Appender }
-
 // The run keeps its own copy of the job, so it doesn't matter what becomes of the job's file.
 pub fn Journal.begin_run(self, number: Size, job_text: Str, is_restart: Bool) -> Recorder {
   claim if succeeds {
@@ -309,19 +279,5 @@ pub fn Journal.begin_run(self, number: Size, job_text: Str, is_restart: Bool) ->
 
   // This comes second, so that a crash can't leave a marker whose run was never saved.
   if is_restart { io.save_new(marker_file(@folder, number, run_id), []) }
-  Recorder { run_id, file: io.open_appender(path) }
-}
-
-pub fn Recorder.record(edit self, progress: Progress) {
-  claim if succeeds { last io.Appender.sync returned _ }
-  claim before io.Appender.sync(_) { io.Appender.add returned _ }
-  claim if succeeds {
-    @file.added == old @file.added + journal_format.record(old @run_id, progress)
-      and @file.synced_size == @file.size
-  }
-
-  claim @run_id == old @run_id
-
-  @file.add(journal_format.record(@run_id, progress))
-  @file.sync()
+  Recorder.new(run_id, io.open_appender(path))
 }

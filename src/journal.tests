@@ -1,6 +1,8 @@
+import ./continuation { Continuation }
 import ./entry { Verdict }
+import ./progress { Progress }
 import ./restart
-import ./runs { first_run }
+import ./sample_runs { first_run }
 import ./shop { sample_job }
 
 // Returns a run as each of its records shows it, oldest first.

@@ -1,6 +1,6 @@
 // A run's file is damaged, or is taken out of the journal.
 import server/scenarios { CommandResult, wait }
-import ./runs { sample_journal }
+import ./sample_runs { sample_journal }
 import ./shop {
   broke, commands_run, continued, desk, failure, feed, interrupt, plan, start_feeding, status, taps,
   with_shop, write_run,

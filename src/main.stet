@@ -14,6 +14,7 @@ import ./mill { Mill }
 import ./mill_server { Speed }
 import ./piece_file
 import ./protocol { BufferSize }
+import ./recorder { Recorder }
 import ./restart
 import ./status
 import ./stop_button
@@ -23,8 +24,8 @@ claim never uses link.Link.send except [feeder.feed]
 claim never uses network except [link.connect, link.Link.send, link.Link.receive, simulate_mill]
 
 // Only that loop adds records to a journal.
-claim never uses journal.Recorder.record except [feeder.feed]
-claim never uses io.Appender.add except [journal.Recorder.record]
+claim never uses Recorder.record except [feeder.feed]
+claim never uses io.Appender.add except [Recorder.record]
 
 // No file is removed or replaced, apart from the simulated mill's `--piece`.
 claim never uses files except [

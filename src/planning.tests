@@ -1,7 +1,7 @@
 import tasks
 import server/scenarios { CommandResult, HostProcess, becomes_true, read_file, wait }
 import ./job
-import ./runs { sample_journal }
+import ./sample_runs { sample_journal }
 import ./shop {
   continued, desk, failure, feed, good_piece, interrupt, plan, question, read_run, start_feeding,
   status, taps, wait_for_command, with_shop, write_run,

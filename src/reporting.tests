@@ -3,7 +3,7 @@ import tasks
 import server/scenarios { CommandResult, check_all_or_nothing, wait, write_file }
 import ./journal_format
 import ./main
-import ./runs { sample_journal }
+import ./sample_runs { sample_journal }
 import ./shop { broke, desk, failure, feed, plan, start_feeding, status, with_shop, write_run }
 
 fn reported(line: Int) -> CommandResult {

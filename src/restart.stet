@@ -5,8 +5,8 @@ import ./command { Command }
 import ./entry { Operation, Verdicts }
 import ./grid { Grid }
 import ./grid_text
-import ./journal { Run }
 import ./program { Program }
+import ./run { Run }
 import ./state { State }
 import ./units { Point }
 

@@ -3,10 +3,11 @@
 import ./command { Command, Target, Tool }
 import ./entry { BadEntry, Verdict }
 import ./job
+import ./journal
 import ./mill { Mill }
 import ./progress { Progress }
 import ./reference { Step }
-import ./runs { first_run }
+import ./sample_runs { first_run }
 import ./units { Point }
 
 // The odd one's last cells hang over its edges, and its safe height is inside an approach's margin.

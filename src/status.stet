@@ -2,7 +2,7 @@
 import ./carving
 import ./entry
 import ./grid { Grid, Height }
-import ./journal { Run }
+import ./run { Run }
 import ./state { State }
 import ./units { millimeters }
 

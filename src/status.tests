@@ -1,6 +1,6 @@
 import ./job
 import ./progress { Progress }
-import ./runs { first_run }
+import ./sample_runs { first_run }
 import ./shop { sample_job }
 
 fn report_at(confirmed: Size, sent: Size, broke: Int? = none) -> Text {

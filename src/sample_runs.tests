@@ -1,8 +1,8 @@
 // Runs and their journals, put together without feeding a job.
 import ./job
-import ./journal { Run }
 import ./journal_format
 import ./progress { Progress }
+import ./run { Run }
 import ./shop { sample_job }
 
 pub fn first_run(job_text: Str, progress: Progress) -> Run {

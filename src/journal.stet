@@ -1,11 +1,9 @@
-// A workpiece's journal is a folder with a file for each run: 1.journal, 2.journal and so on. If
-// run 2's tool is reported to have broken at line 9, there's also a 2.broke-9.
-//
-// Each restart also leaves a marker, such as fed-2-9f3c51d2a07be614, which shows if its file is
-// lost. A marker's name has the run's number and id, so there's nothing in it to be damaged.
+// A workpiece's journal is a folder, whose files are described in journal_file.stet. This module
+// reads its latest run, and adds runs and reports to it under its lock.
 import codec
 import io
 import ./job { Job }
+import ./journal_file { JournalFile, path }
 import ./journal_format
 import ./recorder { Recorder }
 import ./run { Run }
@@ -43,7 +41,7 @@ pub fn Problem.message(self) -> Text {
     :damaged(run, reason) => "{run}.journal can't be trusted: {reason}. "
       + "Don't remove or rename it, since it's the only record of what that run did"
     :damaged_report(run, line) =>
-      "{run}.journal can't be trusted: its report {report_name(run, line)} is damaged"
+      "{run}.journal can't be trusted: its report {JournalFile.report(run, line).name()} is damaged"
   }
 }
 
@@ -59,7 +57,7 @@ pub fn lock(folder: Path) -> Journal {
 pub fn latest_run(folder: Path) -> Run? {
   claim if succeeds { is_latest(result, folder) }
   claim if succeeds and result is some(run) {
-    io.open(run_file(folder, run.number)) returned _
+    io.open(path(folder, :run(run.number))) returned _
       and io.open.calls.size == 1
       and any io.File.read_exact(_, at, size) returned some(bytes) {
         at == 0 and io.File.size returned size and is_saved_as(run, bytes)
@@ -69,8 +67,8 @@ pub fn latest_run(folder: Path) -> Run? {
   claim if succeeds and result is some(run) { run.is_sound() }
 
   names = io.list_names(folder)
-  number = try (names.filter_map(run_number) + names.filter_map(marked_number)).max()
-  file = io.open(run_file(folder, number)) catch io.Error { reason: :missing, .. } {
+  number = try journal_file.latest_number(names)
+  file = io.open(path(folder, :run(number))) catch io.Error { reason: :missing, .. } {
     fail Problem.missing(number)
   }
 
@@ -79,8 +77,7 @@ pub fn latest_run(folder: Path) -> Run? {
     fail Problem.damaged(number, damage.message)
   }
 
-  is_marked = names.any(name => marked_number(name) == number)
-  if is_marked and not names.has(marker_name(number, contents.run_id)) {
+  if journal_file.marks_another_run(names, number, contents.run_id) {
     fail Problem.replaced(number)
   }
 
@@ -96,13 +93,13 @@ pub fn latest_run(folder: Path) -> Run? {
 fn earliest_report(folder: Path, names: [Text], number: Size, run_id: Str) -> Int? {
   claim if succeeds { heeds_reports(result, names, number) }
 
-  lines = names.filter_map(name => reported_line(name, number))
+  lines = journal_file.reported_lines(names, number)
   for line in lines { check_report(folder, number, run_id, line) }
   lines.min()
 }
 
 fn check_report(folder: Path, number: Size, run_id: Str, line: Int) {
-  if io.read(report_file(folder, number, line)) != journal_format.report(run_id, line).bytes {
+  if io.read(path(folder, :report(number, line))) != journal_format.report(run_id, line).bytes {
     fail Problem.damaged_report(number, line)
   }
 }
@@ -121,7 +118,7 @@ spec fn is_latest(run: Run?, folder: Path) -> Bool {
     listed == folder
       and (if run is some(latest) { heeds_reports(latest.broke, names, latest.number) })
       and every number: Size {
-        if names.has("{number}.journal") or names.any(name => marked_number(name) == number) {
+        if names.has("{number}.journal") or journal_file.has_marker(names, number) {
           run is some(latest) and number <= latest.number
         }
       }
@@ -135,16 +132,16 @@ pub fn Journal.ended_run(self) -> Run? {
   claim if succeeds { last latest_run(@folder) returned found and found == result }
   claim if succeeds and result is some(run) { run.is_sound() }
   claim if succeeds and result is some(run) {
-    io.sync(run_file(@folder, run.number)) returned _ and io.sync(@folder) returned _
+    io.sync(path(@folder, :run(run.number))) returned _ and io.sync(@folder) returned _
   }
 
   claim if succeeds and result is some(run) and run.broke is some(line) {
-    io.sync(report_file(@folder, run.number, line)) returned _
+    io.sync(path(@folder, :report(run.number, line))) returned _
   }
 
   run = try latest_run(@folder)
-  io.sync(run_file(@folder, run.number))
-  if run.broke is some(line) { io.sync(report_file(@folder, run.number, line)) }
+  io.sync(path(@folder, :run(run.number)))
+  if run.broke is some(line) { io.sync(path(@folder, :report(run.number, line))) }
   io.sync(@folder)
   run
 }
@@ -171,7 +168,7 @@ pub fn Journal.report_break(self, latest: Run, line: Int) -> Int {
     result >= line
       and latest.job.lines.has(result)
       and io.save_new(
-        report_file(@folder, latest.number, result),
+        path(@folder, :report(latest.number, result)),
         journal_format.report(latest.id, result),
       ) returned _
   }
@@ -182,50 +179,11 @@ pub fn Journal.report_break(self, latest: Run, line: Int) -> Int {
   command_line = latest.job.lines[index]
   if latest.broke is some(standing) and standing <= command_line { return standing }
   io.save_new(
-    report_file(@folder, latest.number, command_line),
+    path(@folder, :report(latest.number, command_line)),
     journal_format.report(latest.id, command_line),
   )
 
   command_line
-}
-
-fn run_file(folder: Path, number: Size) -> Path { "{folder}/{number}.journal" }
-
-fn run_number(name: Str) -> Size? {
-  claim every number: Size {
-    if name == "{number}.journal" { result == number }
-  }
-
-  Size.of(try (try name.strip_suffix(".journal")).to_int())
-}
-
-fn marker_name(number: Size, run_id: Str) -> Text { "fed-{number}-{run_id}" }
-
-fn marker_file(folder: Path, number: Size, run_id: Str) -> Path {
-  "{folder}/{marker_name(number, run_id)}"
-}
-
-fn marked_number(name: Str) -> Size? {
-  claim every number: Size {
-    if name.starts_with("fed-{number}-") { result == number }
-  }
-
-  (digits, some(_)) = (try name.strip_prefix("fed-")).cut('-') else return none
-  Size.of(try digits.to_int())
-}
-
-fn report_name(number: Size, line: Int) -> Text { "{number}.broke-{line}" }
-
-fn report_file(folder: Path, number: Size, line: Int) -> Path {
-  "{folder}/{report_name(number, line)}"
-}
-
-fn reported_line(name: Str, number: Size) -> Int? {
-  claim every line: Size {
-    if name == "{number}.broke-{line}" { result == line }
-  }
-
-  (try name.strip_prefix("{number}.broke-")).to_int()
 }
 
 // Returns the number of the run that would feed this job. Feeding the first job again, or an old
@@ -262,22 +220,22 @@ pub fn next_run_number(latest: Run?, next: Job) -> Size {
 pub fn Journal.begin_run(self, number: Size, job_text: Str, is_restart: Bool) -> Recorder {
   claim if succeeds {
     io.save_new(
-      run_file(@folder, number),
+      path(@folder, :run(number)),
       journal_format.beginning(result.run_id, job_text),
     ) returned _
   }
 
   claim if succeeds and is_restart {
-    io.save_new(marker_file(@folder, number, result.run_id), _) returned _
+    io.save_new(path(@folder, :marker(number, result.run_id)), _) returned _
   }
 
-  claim before io.open_appender(path) { path == run_file(@folder, number) }
+  claim before io.open_appender(opened) { opened == path(@folder, :run(number)) }
 
   run_id = codec.hex(Random.bytes(8))
-  path = run_file(@folder, number)
-  io.save_new(path, journal_format.beginning(run_id, job_text))
+  run_file = path(@folder, :run(number))
+  io.save_new(run_file, journal_format.beginning(run_id, job_text))
 
   // This comes second, so that a crash can't leave a marker whose run was never saved.
-  if is_restart { io.save_new(marker_file(@folder, number, run_id), []) }
-  Recorder.new(run_id, io.open_appender(path))
+  if is_restart { io.save_new(path(@folder, :marker(number, run_id)), []) }
+  Recorder.new(run_id, io.open_appender(run_file))
 }

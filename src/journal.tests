@@ -19,10 +19,6 @@ fn history(buffer_size: Size) -> List<Run> {
   seen
 }
 
-test "a marker's name gives its run's number" (number: Size, run_id: Text) {
-  expect marked_number(marker_name(number, run_id)) == number
-}
-
 type SmallBuffer = Int where 1 <= it <= 8
 
 test "a restart is accepted just when it knows all that the journal does" (

@@ -2,6 +2,7 @@
 // reads its latest run, and adds runs and reports to it under its lock.
 import codec
 import io
+import ./continuation { Continuation }
 import ./job { Job }
 import ./journal_file { JournalFile, path }
 import ./journal_format
@@ -25,6 +26,7 @@ pub type Problem =
   | replaced(run: Size)
   | damaged(run: Size, reason: Text)
   | damaged_report(run: Size, line: Int)
+  | no_next_number(run: Size)
 
 pub fn Problem.message(self) -> Text {
   match self {
@@ -38,11 +40,16 @@ pub fn Problem.message(self) -> Text {
     :not_sent => "no command from that line on was sent"
     :missing(run) => "{run}.journal is missing, and the mill has been sent that run, so put it back"
     :replaced(run) => "{run}.journal isn't the run that the mill was sent, so put that one back"
-    :damaged(run, reason) => "{run}.journal can't be trusted: {reason}. "
-      + "Don't remove or rename it, since it's the only record of what that run did"
+    :damaged(run, reason) => untrusted_run_message(run, reason)
     :damaged_report(run, line) =>
       "{run}.journal can't be trusted: its report {JournalFile.report(run, line).name()} is damaged"
+    :no_next_number(run) => untrusted_run_message(run, "its number is too high")
   }
+}
+
+fn untrusted_run_message(run: Size, reason: Str) -> Text {
+  "{run}.journal can't be trusted: {reason}. "
+    + "Don't remove or rename it, since it's the only record of what that run did"
 }
 
 // Holds the folder's lock, which the kernel releases however the process ends.
@@ -213,11 +220,12 @@ pub fn next_run_number(latest: Run?, next: Job) -> Size {
 
   // It may have been planned from a copy of the journal that was taken before the run ended.
   if known.progress.is_behind(run.progress) { fail Problem.stale }
-  Size.of(run.number + 1) else fail Problem.damaged(run.number, "its number is too high")
+  Size.of(run.number + 1) else fail Problem.no_next_number(run.number)
 }
 
-// The run keeps its own copy of the job, so it doesn't matter what becomes of the job's file.
-pub fn Journal.begin_run(self, number: Size, job_text: Str, is_restart: Bool) -> Recorder {
+// The run keeps its own copy of the job, so it doesn't matter what becomes of the job's file. If
+// the job continues another run, it's a restart, and gets a marker too.
+pub fn Journal.begin_run(self, number: Size, job_text: Str, continues: Continuation?) -> Recorder {
   claim if succeeds {
     io.save_new(
       path(@folder, :run(number)),
@@ -225,7 +233,7 @@ pub fn Journal.begin_run(self, number: Size, job_text: Str, is_restart: Bool) ->
     ) returned _
   }
 
-  claim if succeeds and is_restart {
+  claim if succeeds and continues is not none {
     io.save_new(path(@folder, :marker(number, result.run_id)), _) returned _
   }
 
@@ -236,6 +244,6 @@ pub fn Journal.begin_run(self, number: Size, job_text: Str, is_restart: Bool) ->
   io.save_new(run_file, journal_format.beginning(run_id, job_text))
 
   // This comes second, so that a crash can't leave a marker whose run was never saved.
-  if is_restart { io.save_new(path(@folder, :marker(number, run_id)), []) }
+  if continues is not none { io.save_new(path(@folder, :marker(number, run_id)), []) }
   Recorder.new(run_id, io.open_appender(run_file))
 }

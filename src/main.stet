@@ -129,10 +129,10 @@ fn feed(path: Path, mill: settings.Peer, folder: Path) -> Exit {
 
   // The job that's fed is the one that the journal has a copy of, and a restart has its marker.
   claim before feeder.feed(program, _, _, _) {
-    last journal.Journal.begin_run(_, _, text, is_restart) returned _
+    last journal.Journal.begin_run(_, _, text, continues) returned _
       and job.parse(text) returns saved
       and saved.program == program
-      and is_restart == (saved.continues is not none)
+      and saved.continues == continues
   }
 
   claim feeder.feed.calls.size <= 1
@@ -149,7 +149,7 @@ fn feed(path: Path, mill: settings.Peer, folder: Path) -> Exit {
 
   // If the mill won't take the job, the journal stays as it was.
   var connection = link.connect(mill, fed.program.stock)
-  var recorder = locked.begin_run(number, text, fed.continues is not none)
+  var recorder = locked.begin_run(number, text, fed.continues)
   outcome = stop_button.watch(is_stopping => {
     feeder.feed(fed.program, edit connection, edit recorder, is_stopping)
   }) catch e {

@@ -9,12 +9,6 @@ import ./journal_format
 import ./recorder { Recorder }
 import ./run { Run }
 
-spec fn is_saved_as(run: Run, bytes: [u8]) -> Bool {
-  contents = journal_format.parse(bytes) catch _ { return false }
-  fed = job.parse(contents.job_text) catch _ { return false }
-  run.id == contents.run_id and run.progress == contents.progress and run.job == fed
-}
-
 pub type Problem =
   | in_use
   | empty
@@ -111,6 +105,12 @@ fn check_report(folder: Path, number: Size, run_id: Str, line: Int) {
   }
 }
 
+spec fn is_saved_as(run: Run, bytes: [u8]) -> Bool {
+  contents = journal_format.parse(bytes) catch _ { return false }
+  fed = job.parse(contents.job_text) catch _ { return false }
+  run.id == contents.run_id and run.progress == contents.progress and run.job == fed
+}
+
 // None of these files reports an earlier line of the run. With no line, none reports it at all.
 spec fn heeds_reports(broke: Int?, names: [Text], number: Size) -> Bool {
   every line: Size {
@@ -125,11 +125,15 @@ spec fn is_latest(run: Run?, folder: Path) -> Bool {
     listed == folder
       and (if run is some(latest) { heeds_reports(latest.broke, names, latest.number) })
       and every number: Size {
-        if names.has("{number}.journal") or journal_file.has_marker(names, number) {
+        if names.has("{number}.journal") or names.any(name => is_marker_of(name, number)) {
           run is some(latest) and number <= latest.number
         }
       }
   }
+}
+
+spec fn is_marker_of(name: Str, number: Size) -> Bool {
+  journal_file.parse(name) is some(:marker(own, _)) and own == number
 }
 
 // With the lock held, the run is over. But its feeder may have been killed before a sync, so this

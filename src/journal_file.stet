@@ -63,11 +63,8 @@ pub fn latest_number(names: [Text]) -> Size? {
 
 // The run with this number has a marker, and none that has this id.
 pub fn marks_another_run(names: [Text], number: Size, run_id: Str) -> Bool {
-  has_marker(names, number) and not names.has(JournalFile.marker(number, run_id).name())
-}
-
-pub fn has_marker(names: [Text], number: Size) -> Bool {
-  names.any(name => parse(name) is some(:marker(own, _)) and own == number)
+  is_marked = names.any(name => parse(name) is some(:marker(own, _)) and own == number)
+  is_marked and not names.has(JournalFile.marker(number, run_id).name())
 }
 
 pub fn reported_lines(names: [Text], number: Size) -> List<Int> {

@@ -23,7 +23,8 @@ import ./stop_button
 claim never uses link.Link.send except [feeder.feed]
 claim never uses network except [link.connect, link.Link.send, link.Link.receive, simulate_mill]
 
-// Only that loop adds records to a journal.
+// Only that loop adds records to a journal, and only to a run that has just been begun.
+claim never uses Recorder.new except [journal.Journal.begin_run]
 claim never uses Recorder.record except [feeder.feed]
 claim never uses io.Appender.add except [Recorder.record]
 

@@ -128,7 +128,8 @@ test "wherever a copy ends, the mill gets none of it and the journal gains no ru
   })
 }
 
-test "plan saves the restart that it used to, and then `complete`" with scenarios {
+test "a saved restart has its approach, the rest of the job, its metal and `complete`"
+    with scenarios {
   with_workpiece(slot, _ => {
     expect plan("--out rest") == continued(1, 9)
     expect desk().read_file("rest") == older_restart + "complete\n"

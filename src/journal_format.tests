@@ -24,7 +24,7 @@ test "the last whole record is the one that's read" (counts: List<(Count, Count)
   expect parse(saved + record("a1", second)[..torn]).progress == latest
 }
 
-// Journals on the owner's disk have to stay readable.
+// Journals that older builds wrote have to stay readable.
 test "the format doesn't change" {
   expect sample().utf8() == """
     rejoin-journal 1 run a1 job 4 beb93fa6

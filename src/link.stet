@@ -83,10 +83,12 @@ pub fn Link.receive(edit self) -> List<Reply> {
 
   if not has_line { fail Trouble.lost }
 
-  var replies = List<Reply>(), nothing_new = List<u8>()
+  // The reader may hold more lines that came with the first. Giving it no new bytes gets those
+  // without waiting for the mill.
+  var replies = List<Reply>(), no_new_bytes = List<u8>()
   loop {
     replies.push(protocol.parse_reply(@lines.line()) else fail Trouble.garbled)
-    has_more = @lines.next_from_buffer(edit nothing_new, false) catch _ { fail Trouble.garbled }
+    has_more = @lines.next_from_buffer(edit no_new_bytes, false) catch _ { fail Trouble.garbled }
     if not has_more { return replies }
   }
 }

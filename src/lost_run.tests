@@ -34,7 +34,7 @@ test "setting a finished restart aside doesn't tap its thread again" with scenar
   })
 }
 
-// The ticket's two runs. The second is an older build's, so it has no marker.
+// A first run and its restart. An older build fed the restart, so it has no marker.
 const tapping_journal = """
   rejoin-journal 1 run 00000000000000d1 job 169 bb04ee02
   stock 40 20 10 cell 1 clearance 5

@@ -78,6 +78,9 @@ fn run_session(edit machine: Mill, feeder: net.Conn, options: Options) {
         // A line that's cut short is dropped, since `cut x 1` may have been `cut x 15`.
         receive_lines(feeder, line => queue.put(buffer, line)) catch _ {}
         queue.close(buffer)
+
+        // If this task ended, `cancel_when` would cancel the other before the buffer had run. So
+        // it waits to be canceled itself.
         _ = tasks.sleep(forever)
       },
     )

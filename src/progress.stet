@@ -10,7 +10,8 @@ pub fn Progress.is_behind(self, other: Progress) -> Bool {
 }
 
 // An unrepeatable operation is only sent once all that's before it has been confirmed. So it's in
-// doubt for as short a time as it can be, and no two are ever in doubt together.
+// doubt for as short a time as it can be, and an interruption alone leaves at most one in doubt. A
+// broken tool's report can add others, which the mill has confirmed.
 pub fn Progress.is_possible_for(self, job: Program) -> Bool {
   @sent <= job.size() and every index in @confirmed..@sent {
     index == @confirmed or job.commands[index] is not :unrepeatable(_)

@@ -69,7 +69,8 @@ for degrees in 0 30 135; do
   done
 done
 
-# The ticket's two small cases: one slot taken again and again, and one pass in 2,000 moves.
+# Two small jobs that go over the same cells many times: one slot taken again and again, and one
+# pass in 2,000 moves.
 awk 'BEGIN {
   print "rapid x 0 y 0 z 11"
   for (pass = 1; pass <= 400; pass++) {

@@ -68,6 +68,16 @@ interrupt() {
   wait_for_idle
 }
 
+# Copies the example to 1.job, and mills it with nothing going wrong. That leaves the piece in the
+# file expected, and the journal in the folder undisturbed.
+mill_example() {
+  cp "$(dirname "$0")/../examples/reel-plate.job" 1.job
+  start_mill 1.job --speed 1000
+  finish 1.job undisturbed
+  mv piece expected
+  stop_mill
+}
+
 crc() { gzip -1 -c | tail -c 8 | od -An -N4 -tx4 | tr -d ' '; }
 
 # Writes the journal of a first run, without feeding it: write_journal JOB JOURNAL SENT CONFIRMED

@@ -80,7 +80,8 @@ None.
   copy of the job is damaged, the journal is refused, and an earlier run is never used in its place.
 - Each report that moves the line earlier is a file of its own. If any of the latest run's is
   damaged, or is another run's, the journal is refused. Those of earlier runs aren't read.
-- Files in the folder that aren't named like a run, a marker or a report are ignored.
+- The latest run is the highest number in a name such as `2.journal` or `fed-2-ID`. Apart from its
+  reports, other files in the folder are ignored.
 - `status` takes no lock, so it can watch a live run. Each character of its map shows the highest
   cell under it, so a small hole may not show.
 
